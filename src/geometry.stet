@@ -1,0 +1,48 @@
+// Circles in the plane: when they touch or overlap, and how they reflect.
+import vectors { Vec2, vec2 }
+
+pub type Point = Vec2<F64>
+
+// How far two circles may be from an exact touch, as a fraction of the smaller one's radius.
+pub type Tolerance = F64 where 0.0 < it < 1.0, "must be above 0 and below 1"
+
+pub data Circle { center: Point, radius: F64 }
+
+// The positions of two circles in a list.
+pub data Pair { first: Size, second: Size }
+
+pub fn Circle.new(x: F64, y: F64, radius: F64) -> Circle { Circle { center: vec2(x, y), radius } }
+
+// A point on the rim is its own reflection, so it counts as outside.
+pub fn Circle.contains(self, point: Point) -> Bool {
+  (point - @center).length_squared() < @radius * @radius
+}
+
+// Returns the distance between the two rims, which is negative if the disks overlap.
+pub fn Circle.clearance(self, other: Circle) -> F64 {
+  (other.center - @center).length() - (@radius + other.radius)
+}
+
+fn Circle.allowance(self, other: Circle, tolerance: Tolerance) -> F64 {
+  tolerance * min(@radius, other.radius)
+}
+
+pub fn Circle.touches(self, other: Circle, tolerance: Tolerance) -> Bool {
+  @clearance(other).abs() <= @allowance(other, tolerance)
+}
+
+// The test is negated so that a clearance that isn't a number counts as an overlap.
+pub fn Circle.overlaps(self, other: Circle, tolerance: Tolerance) -> Bool {
+  not (@clearance(other) >= -@allowance(other, tolerance))
+}
+
+// Returns how many times larger a tiny shape at `point` becomes when it's reflected.
+pub fn Circle.magnification(self, point: Point) -> F64 {
+  @radius * @radius / (point - @center).length_squared()
+}
+
+// Turns a point inside out. It stays on its ray from the center, and its distances before and
+// after multiply to the radius squared.
+pub fn Circle.reflect(self, point: Point) -> Point {
+  @center + (point - @center).scale(@magnification(point))
+}
