@@ -1,0 +1,107 @@
+// The printmaker's layout: her rough circles, and which of them should touch.
+import ./geometry { Circle, Pair }
+
+// Lengths get squared and divided by one another, which these bounds keep far from overflowing.
+const max_length = 1e12
+const min_radius = 1e-12
+
+pub data Sketch { name: Text, circle: Circle, is_pinned: Bool = false }
+
+// Each contact appears once, with the earlier circle first.
+pub data Layout { sketches: List<Sketch>, contacts: List<Pair> }
+
+pub data Mistake { line_number: Int, problem: Problem }
+
+pub type Problem =
+  | unknown_statement(Text)
+  | incomplete_circle
+  | bad_name(Text)
+  | bad_coordinate(Text)
+  | bad_radius(Text)
+  | unexpected_word(Text)
+  | repeated_name(Text)
+  | unknown_circle(Text)
+  | too_few_names(needed: Int)
+  | touches_itself(Text)
+
+pub fn Problem.message(self) -> Text {
+  match self {
+    :unknown_statement(word) => "expected circle, touch or ring, but found '{word}'"
+    :incomplete_circle => "a circle needs a name, an x, a y and a radius"
+    :bad_name(word) => "the name '{word}' has a character that can't be printed"
+    :bad_coordinate(word) => "'{word}' isn't a coordinate from -1e12 to 1e12"
+    :bad_radius(word) => "'{word}' isn't a radius from 1e-12 to 1e12"
+    :unexpected_word(word) => "unexpected '{word}' after the radius"
+    :repeated_name(name) => "there's already a circle named '{name}'"
+    :unknown_circle(name) => "there's no circle named '{name}' above this line"
+    :too_few_names(needed) => "expected the names of at least {needed} circles"
+    :touches_itself(name) => "'{name}' can't touch itself"
+  }
+}
+
+pub fn parse(text: Str) -> Layout {
+  var layout = Layout { sketches: [], contacts: [] }
+  for index, line in text.trim_prefix("\u{feff}").lines() {
+    words = line.words().list()
+    if words.is_empty() or words[0].starts_with("#") { continue }
+    layout.add_statement(words[0], words[1..]) catch problem {
+      fail Mistake { line_number: index + 1, problem }
+    }
+  }
+
+  layout
+}
+
+fn Layout.add_statement(edit self, keyword: Str, words: [Str]) {
+  match keyword {
+    "circle" => @add_sketch(parse_sketch(words))
+    "touch" => {
+      if words.size < 2 { fail Problem.too_few_names(2) }
+      for other in words[1..] { @add_contact(words[0], other) }
+    }
+    "ring" => {
+      if words.size < 3 { fail Problem.too_few_names(3) }
+      for index, name in words { @add_contact(name, words[(index + 1) % words.size]) }
+    }
+    else => fail Problem.unknown_statement(keyword)
+  }
+}
+
+fn Layout.add_sketch(edit self, take sketch: Sketch) {
+  if @position_of(sketch.name) is not none { fail Problem.repeated_name(sketch.name) }
+  @sketches.push(sketch)
+}
+
+fn Layout.add_contact(edit self, name: Str, other_name: Str) {
+  one = @position_of(name) else fail Problem.unknown_circle(name)
+  other = @position_of(other_name) else fail Problem.unknown_circle(other_name)
+  if one == other { fail Problem.touches_itself(name) }
+  @contacts.push_unique(Pair { first: min(one, other), second: max(one, other) })
+}
+
+fn Layout.position_of(self, name: Str) -> Size? {
+  @sketches.find_where(sketch => sketch.name == name)
+}
+
+fn parse_sketch(words: [Str]) -> Sketch {
+  [name, x, y, radius, ..] = words else fail Problem.incomplete_circle
+  if name.chars.any(char => char.is_unsafe_to_print()) { fail Problem.bad_name(name) }
+  circle = Circle(parse_coordinate(x), parse_coordinate(y), parse_radius(radius))
+  var sketch = Sketch { name, circle }
+  for word in words[4..] {
+    if word != "pinned" { fail Problem.unexpected_word(word) }
+    sketch.is_pinned = true
+  }
+
+  sketch
+}
+
+fn parse_coordinate(word: Str) -> F64 {
+  if word.to_float() is some(number) and number.abs() <= max_length { return number }
+  fail Problem.bad_coordinate(word)
+}
+
+fn parse_radius(word: Str) -> F64 {
+  if word.to_float() is some(number) and min_radius <= number <= max_length { return number }
+  fail Problem.bad_radius(word)
+}
