@@ -1,0 +1,123 @@
+// Moves and resizes circles until chosen pairs touch and no pair overlaps.
+//
+// This is the Levenberg-Marquardt method. Each step treats every clearance as linear in the
+// circles' centers and radii, and makes the smallest change that would bring them all to zero.
+// Changes are measured in each circle's own radius, so the result stays close to the sketch.
+import vectors { vec2 }
+import ./geometry { Circle, Pair, Point }
+import ./layout { Sketch }
+import ./least_squares { Equation, Term }
+
+const max_steps = 200
+const min_damping = 1e-9
+const max_damping = 1e9
+
+// Clearances this small, relative to the circles' sizes, are down to rounding.
+const negligible_strain = 1e-28
+
+// A step that leaves more of the strain than this shows that the circles are stuck.
+const stalled = 0.9999
+
+// Each circle has three unknowns: its shift in x, its shift in y and its growth.
+const unknowns_per_circle = 3
+
+pub spec fn keeps_pins(sketches: [Sketch], circles: [Circle]) -> Bool {
+  circles.size == sketches.size and every i in 0..sketches.size {
+    if sketches[i].is_pinned { identical(circles[i], sketches[i].circle) }
+  }
+}
+
+// Returns the best arrangement that it finds. The caller has to check whether that's good enough.
+pub fn settle(sketches: [Sketch], contacts: [Pair]) -> List<Circle> {
+  claim keeps_pins(sketches, result)
+
+  goal = Goal { sketches, contacts: Set.of(contacts) }
+  var circles = sketches.map(sketch => sketch.circle), damping = 1.0
+  var equations = goal.equations(circles)
+  for _ in 0..max_steps {
+    invariant keeps_pins(sketches, circles)
+
+    strain = total_strain(equations)
+    if strain <= negligible_strain or damping > max_damping { break }
+    changes = least_squares.solve(equations, unknowns_per_circle * circles.size, damping)
+    trial = apply_changes(sketches, circles, changes)
+    trial_equations = goal.equations(trial)
+    trial_strain = total_strain(trial_equations)
+    if trial_strain < strain {
+      circles = trial
+      if trial_strain > stalled * strain { break }
+      equations = trial_equations
+      damping = max(damping / 3.0, min_damping)
+    } else {
+      damping *= 4.0
+    }
+  }
+
+  circles
+}
+
+type Goal { sketches: [Sketch], contacts: Set<Pair> }
+
+// Returns an equation for each contact, and for each other pair that has to be pushed apart.
+fn Goal.equations(self, circles: [Circle]) -> List<Equation> {
+  var pairs = copy @contacts
+  for second, circle in circles {
+    for first in 0..second {
+      if circles[first].clearance(circle) < 0.0 { pairs.add(Pair { first, second }) }
+    }
+  }
+
+  pairs.filter_map(pair => @equation(circles, pair))
+}
+
+// Returns the equation that closes a pair's clearance, or none if neither circle can change.
+fn Goal.equation(self, circles: [Circle], pair: Pair) -> Equation? {
+  (first, second) = (circles[pair.first], circles[pair.second])
+
+  // Weighing by the sketched sizes makes small circles count as much as large ones.
+  scale = @sketches[pair.first].circle.radius.hypot(@sketches[pair.second].circle.radius)
+
+  // Circles with the same center can part in any direction.
+  direction = (second.center - first.center).normalize() else vec2(1.0, 0.0)
+  terms =
+    @terms(pair.first, first, -direction, scale) + @terms(pair.second, second, direction, scale)
+  if terms.is_empty() { return none }
+  Equation { terms, target: -first.clearance(second) / scale }
+}
+
+// A clearance widens as a circle shifts `away` from the other one, and narrows as it grows.
+fn Goal.terms(self, index: Size, circle: Circle, away: Point, scale: F64) -> List<Term> {
+  if @sketches[index].is_pinned { return [] }
+  at = unknowns_per_circle * index
+  shift = away.scale(stride(@sketches[index], circle) / scale)
+  [
+    Term { unknown: at, coefficient: shift.x },
+    Term { unknown: at + 1, coefficient: shift.y },
+    Term { unknown: at + 2, coefficient: -circle.radius / scale },
+  ]
+}
+
+// Returns the length that a circle's shift is measured in. If that shrank along with the circle,
+// one that's sketched deep inside another would dwindle to nothing before it got out.
+fn stride(sketch: Sketch, circle: Circle) -> F64 { max(sketch.circle.radius, circle.radius) }
+
+fn total_strain(equations: [Equation]) -> F64 {
+  equations.sum(equation => equation.target * equation.target)
+}
+
+fn apply_changes(sketches: [Sketch], circles: [Circle], changes: [F64]) -> List<Circle> {
+  claim if keeps_pins(sketches, circles) { keeps_pins(sketches, result) }
+
+  List.filled_by(circles.size, index => {
+    if sketches[index].is_pinned { return circles[index] }
+    at = unknowns_per_circle * index
+    shift = vec2(changes[at], changes[at + 1]).scale(stride(sketches[index], circles[index]))
+    changed(circles[index], shift, changes[at + 2])
+  })
+}
+
+fn changed(circle: Circle, shift: Point, growth: F64) -> Circle {
+  // Shrinking divides the radius, so that no step can make it negative.
+  factor = if growth >= 0.0 { 1.0 + growth } else { 1.0 / (1.0 - growth) }
+  Circle { center: circle.center + shift, radius: circle.radius * factor }
+}
