@@ -46,3 +46,19 @@ pub fn Circle.magnification(self, point: Point) -> F64 {
 pub fn Circle.reflect(self, point: Point) -> Point {
   @center + (point - @center).scale(@magnification(point))
 }
+
+pub fn Pair.touches(self, circles: [Circle], tolerance: Tolerance) -> Bool {
+  circles[@first].touches(circles[@second], tolerance)
+}
+
+// Returns each pair that passes the test once, with the earlier circle first.
+pub fn pairs_where(circles: [Circle], is_wanted: fn(Circle, Circle) -> Bool) -> List<Pair> {
+  var pairs = List<Pair>()
+  for first, circle in circles {
+    for second in first + 1..circles.size {
+      if is_wanted(circle, circles[second]) { pairs.push(Pair { first, second }) }
+    }
+  }
+
+  pairs
+}

@@ -1,21 +1,30 @@
-// The command: reads a layout of circles, and lists them.
+// The command: reads a layout of circles, adjusts them and reports the result.
 import cli
 import io
 import system
+import ./arrangement { arrange }
+import ./geometry { Tolerance }
 import ./layout { Layout }
+import ./report { report }
 
 // Makes lace from circles that mirror one another.
-data Options { layout: cli.File }
+data Options {
+  layout: cli.File,
+  tolerance: Tolerance = 0.001,  // the gap or overlap allowed, as a fraction of the smaller radius
+}
 
 Options is cli.Cli { layout as "LAYOUT" }
 
-table Cause | exit_code: u8 {
-  bad_input | 2
+table Cause    | exit_code: u8 {
+  bad_input    | 2
+  write_failed | 3
 }
 
 type Failure { cause: Cause, message: Text }
 
 fn bad_input(message: Str) -> Failure { Failure { cause: :bad_input, message } }
+
+fn write_failed(error: io.Error) -> Failure { Failure { cause: :write_failed, message: "{error}" } }
 
 fn read_layout(path: Path) -> Layout {
   text = io.read_text(path) catch e { fail bad_input("{e}") }
@@ -29,7 +38,8 @@ fn read_layout(path: Path) -> Layout {
 
 fn run(options: Options) {
   rough = read_layout(options.layout.path())
-  for sketch in rough.sketches { Console.print(sketch.name) }
+  adjusted = arrange(rough, options.tolerance)
+  io.write_stdout(report(rough.sketches, adjusted)) catch e { fail write_failed(e) }
 }
 
 fn main() -> u8 {

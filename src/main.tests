@@ -10,9 +10,19 @@ fn refusal(message: Str) -> CommandResult {
   CommandResult { exit_code: 2, stderr: "lace: {message}\n" }
 }
 
-test "the circles are listed" with scenarios {
-  with_layout("circle a 0 0 1\ncircle b 2 0 1", () => {
-    expect run_command("in") == CommandResult { stdout: "a\nb\n" }
+test "the adjusted circles are listed" with scenarios {
+  with_layout("circle a 0 0 1 pinned\ncircle b 3 0 1\ntouch a b", () => {
+    expect run_command("in")
+      == CommandResult { stdout: "circle a 0 0 1 pinned\ncircle b 2.5 0 1.5\n" }
+  })
+}
+
+test "a contact that's off by more than the tolerance is listed by pair" with scenarios {
+  circles = "circle a 0 0 1 pinned\ncircle b 2.25 0 1 pinned\n"
+  with_layout(circles + "touch a b", () => {
+    expect run_command("in")
+      == CommandResult { stdout: circles + "unmet contact: a and b are 0.25 apart\n" }
+    expect run_command("in --tolerance 0.3") == CommandResult { stdout: circles }
   })
 }
 

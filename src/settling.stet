@@ -4,7 +4,7 @@
 // circles' centers and radii, and makes the smallest change that would bring them all to zero.
 // Changes are measured in each circle's own radius, so the result stays close to the sketch.
 import vectors { vec2 }
-import ./geometry { Circle, Pair, Point }
+import ./geometry { Circle, Pair, Point, pairs_where }
 import ./layout { Sketch }
 import ./least_squares { Equation, Term }
 
@@ -61,12 +61,7 @@ type Goal { sketches: [Sketch], contacts: Set<Pair> }
 // Returns an equation for each contact, and for each other pair that has to be pushed apart.
 fn Goal.equations(self, circles: [Circle]) -> List<Equation> {
   var pairs = copy @contacts
-  for second, circle in circles {
-    for first in 0..second {
-      if circles[first].clearance(circle) < 0.0 { pairs.add(Pair { first, second }) }
-    }
-  }
-
+  pairs.extend(pairs_where(circles, (one, other) => one.clearance(other) < 0.0))
   pairs.filter_map(pair => @equation(circles, pair))
 }
 

@@ -19,9 +19,8 @@ expect_text() {
 }
 
 printf 'circle a 0 0 1\ncircle b 2 0 1\n' > in
-printf 'a\nb\n' > expected
 expect_exit 0 "$PROGRAM" in
-diff expected out
+diff in out
 
 expect_exit 2 "$PROGRAM" missing
 expect_text err 'no such file or folder'

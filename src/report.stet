@@ -1,0 +1,55 @@
+// The text that tells the printmaker how her circles were adjusted.
+import ./arrangement { Arrangement }
+import ./geometry { Circle, Pair }
+import ./layout { Sketch }
+
+pub fn report(sketches: [Sketch], arrangement: Arrangement) -> Text {
+  circles = arrangement.circles
+  var text = ""
+  for index, sketch in sketches { text += circle_line(sketch, circles[index]) }
+  for pair in arrangement.unmet {
+    text += "unmet contact: {names(sketches, pair)} {fault(circles, pair)}\n"
+  }
+
+  for pair in arrangement.overlaps {
+    text += "overlap: {names(sketches, pair)} {fault(circles, pair)}\n"
+  }
+
+  text
+}
+
+// This has the layout's own form, so that it can be pasted back in.
+fn circle_line(sketch: Sketch, circle: Circle) -> Text {
+  numbers = [circle.center.x, circle.center.y, circle.radius]
+  if sketch.is_pinned {
+    return "circle {sketch.name} {numbers.map(number => number.without_exponent()).join(" ")} pinned\n"
+  }
+
+  places = decimal_places(circle.radius, digits: 7)
+  "circle {sketch.name} {numbers.map(number => rounded(number, places)).join(" ")}\n"
+}
+
+fn names(sketches: [Sketch], pair: Pair) -> Text {
+  "{sketches[pair.first].name} and {sketches[pair.second].name}"
+}
+
+fn fault(circles: [Circle], pair: Pair) -> Text {
+  clearance = circles[pair.first].clearance(circles[pair.second])
+  amount = rounded(clearance.abs(), decimal_places(clearance.abs(), digits: 3))
+  if clearance < 0.0 { "are {amount} too close" } else { "are {amount} apart" }
+}
+
+// Returns how many decimal places show this many digits of a length. Whole digits are never
+// dropped.
+fn decimal_places(length: F64, digits: Int) -> Int {
+  (F64(digits - 1) - length.log10().floor()).to_int_clamped(0, 100)
+}
+
+fn rounded(number: F64, places: Int) -> Text {
+  digits = number.to_fixed(places)
+  short = digits.without_trailing_zeros()
+  if short == "-0" { "0" } else { short }
+}
+
+expect rounded(2.50004, 3) == "2.5" and rounded(-0.00001, 3) == "0" and rounded(100.0, 0) == "100"
+expect decimal_places(0.0123, digits: 3) == 4 and decimal_places(12345.0, digits: 3) == 0
