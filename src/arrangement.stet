@@ -1,7 +1,11 @@
 // The adjusted circles, and what's still wrong with them.
 import ./geometry { Circle, Pair, Tolerance, pairs_where }
-import ./layout { Layout }
+import ./layout { Layout, Sketch }
 import ./settling { keeps_pins, settle }
+
+// The sketch is tried as it stands, and then shaken, since circles that are placed symmetrically,
+// as in a straight line, can balance with no way to tip.
+const shakes = [0.0, 0.5]
 
 pub data Arrangement {
   circles: List<Circle>,  // These are in the same order as the layout's sketches.
@@ -22,8 +26,67 @@ pub fn arrange(layout: Layout, tolerance: Tolerance) -> Arrangement {
     layout.contacts.has(pair) and not pair.touches(result.circles, tolerance)
   }
 
-  circles = settle(layout.sketches, layout.contacts)
+  circles = meet_most_contacts(layout, tolerance)
   unmet = layout.contacts.filter(pair => not pair.touches(circles, tolerance))
-  overlaps = pairs_where(circles, (one, other) => one.overlaps(other, tolerance))
+  overlaps = overlapping_pairs(circles, tolerance)
   Arrangement { circles, unmet, overlaps }
+}
+
+// An impossible contact would pull every circle near it out of true. So this keeps only contacts
+// that can all be met together, and favors those that were sketched closest to touching.
+fn meet_most_contacts(layout: Layout, tolerance: Tolerance) -> List<Circle> {
+  claim keeps_pins(layout.sketches, result)
+
+  sketches = layout.sketches
+  var circles = meet_all(sketches, [], tolerance) else settle(sketches, [])
+  var kept = List<Pair>()
+
+  // A batch that fails is halved, so a few bad contacts are found without trying each in turn.
+  var batches: List<List<Pair>> = [
+    layout.contacts
+      .filter(pair => is_adjustable(sketches, pair))
+      .sorted_by(pair => roughness(sketches[pair.first].circle, sketches[pair.second].circle)),
+  ]
+  while batches.pop() is some(batch) {
+    invariant keeps_pins(sketches, circles)
+
+    wanted = (copy kept) + batch
+    if meet_all(sketches, wanted, tolerance) is some(better) {
+      circles = better
+      kept = wanted
+    } else if batch.size > 1 {
+      half = batch.size / 2
+      batches.push(batch[half..])
+      batches.push(batch[..half])
+    }
+  }
+
+  circles
+}
+
+// Returns circles that meet all these contacts without overlapping, if it can find any.
+fn meet_all(sketches: [Sketch], contacts: [Pair], tolerance: Tolerance) -> List<Circle>? {
+  claim if result is some(circles) { keeps_pins(sketches, circles) }
+
+  for shake in shakes {
+    circles = settle(sketches, contacts, shake)
+    if contacts.all(pair => pair.touches(circles, tolerance))
+        and not overlapping_pairs(circles, tolerance).any(pair => is_adjustable(sketches, pair)) {
+      return circles
+    }
+  }
+
+  none
+}
+
+fn overlapping_pairs(circles: [Circle], tolerance: Tolerance) -> List<Pair> {
+  pairs_where(circles, (one, other) => one.overlaps(other, tolerance))
+}
+
+fn is_adjustable(sketches: [Sketch], pair: Pair) -> Bool {
+  not (sketches[pair.first].is_pinned and sketches[pair.second].is_pinned)
+}
+
+fn roughness(one: Circle, other: Circle) -> F64 {
+  one.clearance(other).abs() / (one.radius + other.radius)
 }

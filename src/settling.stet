@@ -3,6 +3,7 @@
 // This is the Levenberg-Marquardt method. Each step treats every clearance as linear in the
 // circles' centers and radii, and makes the smallest change that would bring them all to zero.
 // Changes are measured in each circle's own radius, so the result stays close to the sketch.
+import random
 import vectors { vec2 }
 import ./geometry { Circle, Pair, Point, pairs_where }
 import ./layout { Sketch }
@@ -28,11 +29,12 @@ pub spec fn keeps_pins(sketches: [Sketch], circles: [Circle]) -> Bool {
 }
 
 // Returns the best arrangement that it finds. The caller has to check whether that's good enough.
-pub fn settle(sketches: [Sketch], contacts: [Pair]) -> List<Circle> {
+// Each free circle starts by being disturbed by up to `shake` radii, the same way on every run.
+pub fn settle(sketches: [Sketch], contacts: [Pair], shake: F64 = 0.0) -> List<Circle> {
   claim keeps_pins(sketches, result)
 
   goal = Goal { sketches, contacts: Set.of(contacts) }
-  var circles = sketches.map(sketch => sketch.circle), damping = 1.0
+  var circles = shaken(sketches, shake), damping = 1.0
   var equations = goal.equations(circles)
   for _ in 0..max_steps {
     invariant keeps_pins(sketches, circles)
@@ -56,6 +58,15 @@ pub fn settle(sketches: [Sketch], contacts: [Pair]) -> List<Circle> {
   circles
 }
 
+fn shaken(sketches: [Sketch], shake: F64) -> List<Circle> {
+  claim keeps_pins(sketches, result)
+
+  var rng = random.new(1)
+  changes =
+    List.filled_by(unknowns_per_circle * sketches.size, _ => shake * (2.0 * rng.float() - 1.0))
+  apply_changes(sketches, sketches.map(sketch => sketch.circle), changes)
+}
+
 type Goal { sketches: [Sketch], contacts: Set<Pair> }
 
 // Returns an equation for each contact, and for each other pair that has to be pushed apart.
@@ -67,33 +78,40 @@ fn Goal.equations(self, circles: [Circle]) -> List<Equation> {
 
 // Returns the equation that closes a pair's clearance, or none if neither circle can change.
 fn Goal.equation(self, circles: [Circle], pair: Pair) -> Equation? {
-  (first, second) = (circles[pair.first], circles[pair.second])
-
-  // Weighing by the sketched sizes makes small circles count as much as large ones.
-  scale = @sketches[pair.first].circle.radius.hypot(@sketches[pair.second].circle.radius)
+  // Dividing by the sketched sizes makes small circles count as much as large ones.
+  scale = free_radius(@sketches[pair.first]).hypot(free_radius(@sketches[pair.second]))
+  if scale == 0.0 { return none }
 
   // Circles with the same center can part in any direction.
+  (first, second) = (circles[pair.first], circles[pair.second])
   direction = (second.center - first.center).normalize() else vec2(1.0, 0.0)
-  terms =
-    @terms(pair.first, first, -direction, scale) + @terms(pair.second, second, direction, scale)
-  if terms.is_empty() { return none }
+  var terms =
+    @terms(pair.first, first, second, -direction) + @terms(pair.second, second, first, direction)
+  for edit term in terms { term.coefficient /= scale }
   Equation { terms, target: -first.clearance(second) / scale }
 }
 
+fn free_radius(sketch: Sketch) -> F64 {
+  if sketch.is_pinned { 0.0 } else { sketch.circle.radius }
+}
+
 // A clearance widens as a circle shifts `away` from the other one, and narrows as it grows.
-fn Goal.terms(self, index: Size, circle: Circle, away: Point, scale: F64) -> List<Term> {
+fn Goal.terms(self, index: Size, circle: Circle, other: Circle, away: Point) -> List<Term> {
   if @sketches[index].is_pinned { return [] }
   at = unknowns_per_circle * index
-  shift = away.scale(stride(@sketches[index], circle) / scale)
+  shift = away.scale(stride(@sketches[index], circle))
+
+  // No amount of shrinking frees a circle whose center is buried, so it has to move out first.
+  growth = if other.contains(circle.center) { 0.0 } else { -circle.radius }
   [
     Term { unknown: at, coefficient: shift.x },
     Term { unknown: at + 1, coefficient: shift.y },
-    Term { unknown: at + 2, coefficient: -circle.radius / scale },
+    Term { unknown: at + 2, coefficient: growth },
   ]
 }
 
 // Returns the length that a circle's shift is measured in. If that shrank along with the circle,
-// one that's sketched deep inside another would dwindle to nothing before it got out.
+// one that's being squeezed could dwindle to nothing before it got clear.
 fn stride(sketch: Sketch, circle: Circle) -> F64 { max(sketch.circle.radius, circle.radius) }
 
 fn total_strain(equations: [Equation]) -> F64 {

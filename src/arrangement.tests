@@ -1,0 +1,73 @@
+import ./layout { parse }
+
+const tolerance: Tolerance = 0.001
+
+const four_touching = """
+  circle a 0 10 8
+  circle b -9 -5 9.5
+  circle c 8 -6 7
+  circle d 1 0 2
+  ring a b c
+  touch d a b c
+  """
+
+fn arranged(text: Str) -> Arrangement { arrange(parse(text), tolerance) }
+
+test "five circles can't all touch, so only the farthest contact is given up" {
+  adjusted = arranged(four_touching + "\ncircle e 3 1 1\ntouch e b a c d")
+  expect adjusted.unmet == [Pair { first: 1, second: 4 }] and adjusted.overlaps.is_empty()
+}
+
+test "a contact that's given up leaves no trace on the circles" {
+  possible = four_touching + "\ncircle e 3 1 1\ntouch e a c d"
+  expect arranged(possible + " b").circles == arranged(possible).circles
+}
+
+test "three circles sketched in a straight line still close into a ring" {
+  adjusted = arranged("circle a 0 0 1\ncircle b 2 0 1\ncircle c 4 0 1\nring a b c")
+  expect adjusted.unmet.is_empty() and adjusted.overlaps.is_empty()
+  expect adjusted.circles.all(circle => circle.radius > 0.1)
+}
+
+test "pinned circles that overlap are listed, and the others are still adjusted" {
+  adjusted = arranged("circle a 0 0 1 pinned\ncircle b 1 0 1 pinned\ncircle c 0 3 1\ntouch c a b")
+  expect adjusted.overlaps == [Pair { first: 0, second: 1 }] and adjusted.unmet.is_empty()
+}
+
+test "a speck gets out from the middle of a huge circle" {
+  adjusted = arranged("circle a 0 0 1e6 pinned\ncircle b 0 0 1")
+  expect adjusted.overlaps.is_empty() and adjusted.circles[1].radius > 0.1
+}
+
+type Small = Int where 0 <= it <= 6
+data Scribble { x: Small, y: Small, size: Small, is_pinned: Bool, touches: [Bool; 5] }
+type Scribbles = List<Scribble> where it.size <= 6
+
+test "whatever is sketched, pins hold and the lists tell the truth" (scribbles: Scribbles) {
+  var rough = Layout { sketches: [], contacts: [] }
+  for second, scribble in scribbles {
+    circle = Circle(F64(scribble.x), F64(scribble.y), 0.5 + F64(scribble.size) / 2.0)
+    rough.sketches.push(Sketch { name: "", circle, is_pinned: scribble.is_pinned })
+    for first in 0..second {
+      if scribble.touches[first] { rough.contacts.push(Pair { first, second }) }
+    }
+  }
+
+  adjusted = arrange(rough, tolerance)
+  for second, b in adjusted.circles {
+    expect b.radius > 0.0 and b.radius.is_finite() and b.center.is_finite()
+    if scribbles[second].is_pinned { expect b == rough.sketches[second].circle }
+    for first, a in adjusted.circles[..second] {
+      pair = Pair { first, second }
+      distance = (a.center.x - b.center.x).hypot(a.center.y - b.center.y)
+      gap = (distance - a.radius - b.radius) / min(a.radius, b.radius)
+      expect adjusted.unmet.has(pair) == (rough.contacts.has(pair) and gap.abs() > 0.001)
+      expect adjusted.overlaps.has(pair) == (gap < -0.001)
+
+      // There's always room for a free circle somewhere.
+      if gap < -0.001 {
+        expect scribbles[first].is_pinned and scribbles[second].is_pinned
+      }
+    }
+  }
+}
