@@ -1,15 +1,17 @@
-// The command: reads a layout of circles, adjusts them and reports the result.
+// The command: reads a layout of circles, adjusts them and draws them.
 import cli
 import io
 import system
 import ./arrangement { arrange }
+import ./diagram { diagram }
 import ./geometry { Tolerance }
 import ./layout { Layout }
 import ./report { report }
 
 // Makes lace from circles that mirror one another.
 data Options {
-  layout: cli.File,
+  layout: cli.File,              // the circles, and which of them should touch
+  diagram: cli.File?,            // where to save the diagram (default: circles.svg)
   tolerance: Tolerance = 0.001,  // the gap or overlap allowed, as a fraction of the smaller radius
 }
 
@@ -36,10 +38,24 @@ fn read_layout(path: Path) -> Layout {
   rough
 }
 
+fn refuse_same_file(one: Path, other: Path, roles: Str) {
+  is_same = io.is_same_file(one, other) catch e { fail write_failed(e) }
+  if is_same { fail bad_input("{roles} can't be the same file") }
+}
+
+fn save_diagram(path: Path, svg: Str) {
+  io.save(path, svg) catch e { fail write_failed(e) }
+}
+
 fn run(options: Options) {
-  rough = read_layout(options.layout.path())
+  layout_path = options.layout.path()
+  diagram_path: Path = options.diagram?.path() else "circles.svg"
+  rough = read_layout(layout_path)
+  refuse_same_file(layout_path, diagram_path, "the layout and the diagram")
+
   adjusted = arrange(rough, options.tolerance)
   io.write_stdout(report(rough.sketches, adjusted)) catch e { fail write_failed(e) }
+  save_diagram(diagram_path, diagram(rough, adjusted))
 }
 
 fn main() -> u8 {

@@ -1,5 +1,5 @@
 // These tests run the real main on a simulated machine.
-import server/scenarios { CommandResult, run_command }
+import server/scenarios { CommandResult, read_file, run_command }
 
 // Runs a test's commands on a machine that has this layout in the file "in".
 fn with_layout(text: Str, scene: fn()) {
@@ -33,4 +33,20 @@ test "a layout that's missing, empty or mistaken is refused" with scenarios {
     ("in", "circle a 0 0 1\ntouch a b", "line 2: there's no circle named 'b' above this line"),
   )
   with_layout(text, () => { expect run_command(arguments) == refusal(message) })
+}
+
+test "the diagram is saved" with scenarios {
+  (arguments, path) = each(("in", "circles.svg"), ("in --diagram d.svg", "d.svg"))
+  with_layout("circle a 0 0 1", () => {
+    expect run_command(arguments).exit_code == 0
+    expect read_file(path) is some(svg) and svg.starts_with("<svg ")
+  })
+}
+
+test "the layout is never overwritten" with scenarios {
+  with_layout("circle a 0 0 1", () => {
+    expect run_command("in --diagram ./in")
+      == refusal("the layout and the diagram can't be the same file")
+    expect read_file("in") == "circle a 0 0 1"
+  })
 }
