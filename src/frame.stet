@@ -25,6 +25,10 @@ pub fn Frame.to_picture(self, point: Point, size: F64) -> Point {
   vec2(size / 2.0 + offset.x, size / 2.0 - offset.y)
 }
 
+pub fn Frame.to_plane(self, position: Point, size: F64) -> Point {
+  @center + vec2(position.x - size / 2.0, size / 2.0 - position.y).scale(@width / size)
+}
+
 test "a frame is centered on its circles, and fits their longer side" {
   expect Frame.around([Circle(0.0, 1.0, 2.0), Circle(7.0, 1.0, 1.0)])
     == Frame { center: vec2(3.0, 1.0), width: 11.0 }
@@ -33,4 +37,5 @@ test "a frame is centered on its circles, and fits their longer side" {
 test "up in the plane is the top of the picture" {
   frame = Frame { center: vec2(3.0, 1.0), width: 4.0 }
   expect frame.to_picture(vec2(2.0, 3.0), 100.0) == vec2(25.0, 0.0)
+  expect frame.to_plane(vec2(25.0, 0.0), 100.0) == vec2(2.0, 3.0)
 }

@@ -1,23 +1,31 @@
-// The command: reads a layout of circles, adjusts them and draws them.
+// The command: reads a layout of circles, adjusts them, and saves a diagram and a print.
 import cli
 import io
 import system
 import ./arrangement { arrange }
 import ./diagram { diagram }
+import ./frame { Frame }
 import ./geometry { Tolerance }
+import ./inks { ink_for }
+import ./lace { Lace, Pixels, ReflectionLimit }
 import ./layout { Layout }
+import ./mirrors { Mirrors }
 import ./report { report }
 
 // Makes lace from circles that mirror one another.
 data Options {
-  layout: cli.File,              // the circles, and which of them should touch
-  diagram: cli.File?,            // where to save the diagram (default: circles.svg)
+  layout: cli.File,  // the circles, and which of them should touch
+  print: cli.File?,  // where to save the print (default: lace.ppm)
+  diagram: cli.File?,  // where to save the diagram (default: circles.svg)
   tolerance: Tolerance = 0.001,  // the gap or overlap allowed, as a fraction of the smaller radius
+  size: Pixels = 1600,  // the print's width and height in pixels
+  max_reflections: ReflectionLimit = 1000,  // when to give up on a pixel that hasn't escaped
 }
 
 Options is cli.Cli { layout as "LAYOUT" }
 
 table Cause    | exit_code: u8 {
+  overlap      | 1
   bad_input    | 2
   write_failed | 3
 }
@@ -47,15 +55,36 @@ fn save_diagram(path: Path, svg: Str) {
   io.save(path, svg) catch e { fail write_failed(e) }
 }
 
+fn save_print(path: Path, print: Lace) {
+  io.save_with(path, add => print.write_ppm(add)) catch e { fail write_failed(e) }
+}
+
 fn run(options: Options) {
   layout_path = options.layout.path()
+  print_path: Path = options.print?.path() else "lace.ppm"
   diagram_path: Path = options.diagram?.path() else "circles.svg"
   rough = read_layout(layout_path)
   refuse_same_file(layout_path, diagram_path, "the layout and the diagram")
+  refuse_same_file(layout_path, print_path, "the layout and the print")
+  refuse_same_file(diagram_path, print_path, "the diagram and the print")
 
   adjusted = arrange(rough, options.tolerance)
-  io.write_stdout(report(rough.sketches, adjusted)) catch e { fail write_failed(e) }
   save_diagram(diagram_path, diagram(rough, adjusted))
+
+  // Two names for a new file can't be told apart until it exists.
+  refuse_same_file(diagram_path, print_path, "the diagram and the print")
+  io.write_stdout(report(rough.sketches, adjusted)) catch e { fail write_failed(e) }
+
+  mirrors = Mirrors.of(adjusted.circles, options.tolerance)
+    else fail Failure { cause: :overlap, message: "circles still overlap, so no print was made" }
+
+  save_print(print_path, Lace {
+    mirrors,
+    inks: List.filled_by(rough.sketches.size, ink_for),
+    frame: Frame.around(adjusted.circles),
+    size: options.size,
+    max_reflections: options.max_reflections,
+  })
 }
 
 fn main() -> u8 {

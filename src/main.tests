@@ -1,10 +1,13 @@
 // These tests run the real main on a simulated machine.
-import server/scenarios { CommandResult, read_file, run_command }
+import server/scenarios { CommandResult, read_file, read_file_bytes, run_command, write_file }
 
 // Runs a test's commands on a machine that has this layout in the file "in".
 fn with_layout(text: Str, scene: fn()) {
   scenarios.run(main, autostart: false, files: [("in", text)], scene)
 }
+
+// A small print keeps the tests quick.
+fn run_lace(arguments: Str) -> CommandResult { run_command("--size 8 {arguments}") }
 
 fn refusal(message: Str) -> CommandResult {
   CommandResult { exit_code: 2, stderr: "lace: {message}\n" }
@@ -12,17 +15,16 @@ fn refusal(message: Str) -> CommandResult {
 
 test "the adjusted circles are listed" with scenarios {
   with_layout("circle a 0 0 1 pinned\ncircle b 3 0 1\ntouch a b", () => {
-    expect run_command("in")
-      == CommandResult { stdout: "circle a 0 0 1 pinned\ncircle b 2.5 0 1.5\n" }
+    expect run_lace("in") == CommandResult { stdout: "circle a 0 0 1 pinned\ncircle b 2.5 0 1.5\n" }
   })
 }
 
 test "a contact that's off by more than the tolerance is listed by pair" with scenarios {
   circles = "circle a 0 0 1 pinned\ncircle b 2.25 0 1 pinned\n"
   with_layout(circles + "touch a b", () => {
-    expect run_command("in")
+    expect run_lace("in")
       == CommandResult { stdout: circles + "unmet contact: a and b are 0.25 apart\n" }
-    expect run_command("in --tolerance 0.3") == CommandResult { stdout: circles }
+    expect run_lace("in --tolerance 0.3") == CommandResult { stdout: circles }
   })
 }
 
@@ -32,21 +34,69 @@ test "a layout that's missing, empty or mistaken is refused" with scenarios {
     ("in", "# Nothing yet", "the layout has no circles"),
     ("in", "circle a 0 0 1\ntouch a b", "line 2: there's no circle named 'b' above this line"),
   )
-  with_layout(text, () => { expect run_command(arguments) == refusal(message) })
+  with_layout(text, () => { expect run_lace(arguments) == refusal(message) })
 }
 
 test "the diagram is saved" with scenarios {
   (arguments, path) = each(("in", "circles.svg"), ("in --diagram d.svg", "d.svg"))
   with_layout("circle a 0 0 1", () => {
-    expect run_command(arguments).exit_code == 0
+    expect run_lace(arguments).exit_code == 0
     expect read_file(path) is some(svg) and svg.starts_with("<svg ")
   })
 }
 
 test "the layout is never overwritten" with scenarios {
   with_layout("circle a 0 0 1", () => {
-    expect run_command("in --diagram ./in")
+    expect run_lace("in --diagram ./in")
       == refusal("the layout and the diagram can't be the same file")
+    expect run_lace("in --print in") == refusal("the layout and the print can't be the same file")
     expect read_file("in") == "circle a 0 0 1"
+  })
+}
+
+test "the print is saved, even if a contact is unmet" with scenarios {
+  (arguments, path) = each(("in", "lace.ppm"), ("in --print p.ppm", "p.ppm"))
+  with_layout("circle a 0 0 1 pinned\ncircle b 3 0 1 pinned\ntouch a b", () => {
+    expect run_lace(arguments).exit_code == 0
+    ppm = read_file_bytes(path) else panic("there's no print")
+    expect ppm.starts_with("P6\n8 8\n255\n") and ppm.size == 11 + 8 * 8 * 3
+  })
+}
+
+test "an overlap beyond the tolerance stops the print, but not the diagram" with scenarios {
+  circles = "circle a 0 0 1 pinned\ncircle b 1.75 0 1 pinned\n"
+  with_layout(circles, () => {
+    write_file("lace.ppm", "an earlier print")
+    expect run_lace("in") == CommandResult {
+      exit_code: 1,
+      stdout: circles + "overlap: a and b are 0.25 too close\n",
+      stderr: "lace: circles still overlap, so no print was made\n",
+    }
+
+    expect read_file("lace.ppm") == "an earlier print" and read_file("circles.svg") is not none
+    expect run_lace("in --tolerance 0.3") == CommandResult { stdout: circles }
+  })
+}
+
+test "the print never replaces the diagram" with scenarios {
+  with_layout("circle a 0 0 1", () => {
+    expect run_lace("in --print out --diagram ./out")
+      == refusal("the diagram and the print can't be the same file")
+    expect read_file("out") is some(svg) and svg.starts_with("<svg ")
+  })
+}
+
+test "a picture that can't be saved is reported" with scenarios {
+  option = each("--print", "--diagram")
+  with_layout("circle a 0 0 1", () => {
+    outcome = run_lace("in {option} missing/out")
+    expect outcome.exit_code == 3 and outcome.stderr.contains("missing/out")
+  })
+}
+
+test "an option that's out of range is refused" with scenarios {
+  option = each("--size 0", "--tolerance 0", "--tolerance 1", "--max-reflections 0")
+  with_layout("circle a 0 0 1", () => {
+    expect run_command("in {option}").exit_code == 2 and read_file("circles.svg") is none
   })
 }

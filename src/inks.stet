@@ -1,0 +1,51 @@
+// The print's colors, and how a sequence of reflections chooses among them.
+import colors { Color }
+import vectors { Vec3, vec3 }
+
+// Red, green and blue in linear light, where colors mix properly.
+pub type Light = Vec3<F64>
+
+const palette = ["#e8506e", "#f5b841", "#2fb8ac", "#5b7fe8", "#f2824a", "#a86fdb", "#8cc765"]
+
+// The share of a color that comes from the latest reflection. The rest is from the earlier ones.
+const latest_share = 0.7
+
+pub const paper = named("#141a33")
+pub const ivory = named("#f6ecdc")
+
+fn named(name: Str) -> Light {
+  to_light(colors.parse(name) else panic("{name} isn't a color"))
+}
+
+fn to_light(color: Color) -> Light {
+  channels = vec3(F64(color.red()), F64(color.green()), F64(color.blue()))
+  channels.map(channel => colors.srgb_to_linear(channel / 255.0))
+}
+
+pub fn to_bytes(light: Light) -> [u8; 3] { [to_byte(light.x), to_byte(light.y), to_byte(light.z)] }
+
+fn to_byte(channel: F64) -> u8 {
+  u8((255.0 * colors.linear_to_srgb(channel)).round().to_int_clamped(0, 255))
+}
+
+// Returns the ink of the circle at this position in the layout.
+pub fn ink_for(index: Size) -> Light { named(palette[index % palette.size]) }
+
+// Mixes in the ink of each mirror in turn. With no reflections, the result is undyed ivory.
+pub fn dye(inks: [Light], sequence: [Size]) -> Light {
+  [first, ..] = sequence else return ivory
+  var light = inks[first]
+  for index in sequence[1..] { light = light.mix(inks[index], latest_share) }
+  light
+}
+
+test "every color survives the trip through linear light" (red: u8, green: u8, blue: u8) {
+  expect to_bytes(to_light(colors.rgb(red, green, blue))) == [red, green, blue]
+}
+
+test "the order of the reflections matters, and the latest counts most" {
+  inks = [vec3(1.0, 0.0, 0.0), vec3(0.0, 1.0, 0.0)]
+  expect dye(inks, []) == ivory and dye(inks, [1]) == inks[1]
+  expect (dye(inks, [0, 1]) - vec3(0.3, 0.7, 0.0)).length() < 1e-9
+  expect (dye(inks, [1, 0]) - vec3(0.7, 0.3, 0.0)).length() < 1e-9
+}
