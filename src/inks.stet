@@ -10,6 +10,13 @@ const palette = ["#e8506e", "#f5b841", "#2fb8ac", "#5b7fe8", "#f2824a", "#a86fdb
 // The share of a color that comes from the latest reflection. The rest is from the earlier ones.
 const latest_share = 0.7
 
+// It takes more ink to show on a pale pearl than on a dyed one.
+const tint_on_ivory = 0.55
+const tint_on_ink = 0.14
+
+// After this many reflections, the backdrop is half paper and half ink.
+const half_soaked_after = 24.0
+
 pub const paper = named("#141a33")
 pub const ivory = named("#f6ecdc")
 
@@ -31,8 +38,21 @@ fn to_byte(channel: F64) -> u8 {
 // Returns the ink of the circle at this position in the layout.
 pub fn ink_for(index: Size) -> Light { named(palette[index % palette.size]) }
 
+// A pearl is dyed by its address, and every other facet is tinted by the reflections that follow.
+pub fn pearl_color(inks: [Light], address: [Size], facet: [Size]) -> Light {
+  body = dye(inks, address)
+  if facet.size % 2 == 0 { return body }
+  body.mix(dye(inks, facet), if address.is_empty() { tint_on_ivory } else { tint_on_ink })
+}
+
+// Around the lace, the paper takes up more ink with each reflection.
+pub fn backdrop_color(inks: [Light], sequence: [Size]) -> Light {
+  soaked = F64(sequence.size) / (F64(sequence.size) + half_soaked_after)
+  paper.mix(dye(inks, sequence), if sequence.size % 2 == 0 { soaked / 4.0 } else { soaked })
+}
+
 // Mixes in the ink of each mirror in turn. With no reflections, the result is undyed ivory.
-pub fn dye(inks: [Light], sequence: [Size]) -> Light {
+fn dye(inks: [Light], sequence: [Size]) -> Light {
   [first, ..] = sequence else return ivory
   var light = inks[first]
   for index in sequence[1..] { light = light.mix(inks[index], latest_share) }

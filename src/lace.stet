@@ -1,10 +1,18 @@
 // The lace print, as a binary PPM.
+import arrays
 import parallel
 import vectors { Vec3, vec2 }
 import ./frame { Frame }
+import ./gaps { Gaps }
 import ./geometry { Point }
-import ./inks { Light, dye, ivory, paper, to_bytes }
-import ./mirrors { Mirrors }
+import ./inks { Light, backdrop_color, ivory, pearl_color, to_bytes }
+import ./mirrors { Escape, Mirrors }
+import ./pearls
+
+// A thread runs along every pearl's rim, and reaches this many pixels to each side of it.
+const thread_depth = 0.3
+
+const sidestep = vec2(0.001, 0.002)  // In pixels.
 
 // Only one band is in memory at a time, however large the print is.
 const rows_per_band = 64
@@ -28,34 +36,75 @@ pub data Lace {
   max_reflections: ReflectionLimit,
 }
 
+// Depths are in pixels.
+type Sample = trapped | backdrop(color: Light, depth: F64) | pearl(color: Light, depth: F64)
+
 pub fn Lace.write_ppm<E>(self, add: fn([u8]) fails E) {
+  gaps = Gaps.between(@mirrors)
   add("P6\n{@size} {@size}\n255\n")
   for top in 0..Int(@size) by rows_per_band {
-    rows = parallel.filled_by(min(rows_per_band, @size - top), offset => @row(top + offset))
+    rows = parallel.filled_by(min(rows_per_band, @size - top), offset => @row(gaps, top + offset))
     for row in rows { add(row) }
   }
 }
 
-fn Lace.row(self, y: Int) -> List<u8> {
+fn Lace.row(self, gaps: Gaps, y: Int) -> List<u8> {
   var bytes = List<u8>(), sequence = List<Size>()
   for x in 0..Int(@size) {
-    bytes.extend(to_bytes(@pixel(vec2(F64(x) + 0.5, F64(y) + 0.5), edit sequence)))
+    bytes.extend(to_bytes(@pixel(gaps, vec2(F64(x) + 0.5, F64(y) + 0.5), edit sequence)))
   }
 
   bytes
 }
 
 // `sequence` is only scratch space, which saves allocating a list for each sample.
-fn Lace.pixel(self, center: Point, edit sequence: List<Size>) -> Light {
+fn Lace.pixel(self, gaps: Gaps, center: Point, edit sequence: List<Size>) -> Light {
+  samples = arrays.map(sample_offsets, offset => @sample(gaps, center + offset, edit sequence))
+  slope = depth_slope(samples)
   var total = Vec3<F64>.zero()
-  for offset in sample_offsets {
-    total += @sample(@frame.to_plane(center + offset, F64(@size)), edit sequence)
+  for sample in samples {
+    total += match sample {
+      :trapped => ivory
+      :backdrop(_, depth) | :pearl(_, depth) if depth < thread_depth => ivory
+      :backdrop(color, _) => color
+      :pearl(color, _) => pearls.shine(color, slope)
+    }
   }
 
-  total.scale(1.0 / F64(sample_offsets.size))
+  total.scale(1.0 / F64(samples.size))
 }
 
-fn Lace.sample(self, point: Point, edit sequence: List<Size>) -> Light {
-  if @mirrors.follow(point, @max_reflections, edit sequence) is none { return ivory }
-  if sequence.is_empty() { paper } else { dye(@inks, sequence) }
+fn Lace.sample(self, gaps: Gaps, position: Point, edit sequence: List<Size>) -> Sample {
+  var escape = @escape_from(position, edit sequence) else return :trapped
+
+  // A mirror's exact center goes to infinity, where there's no depth to measure, so look beside it.
+  if not escape.point.is_finite() {
+    escape = @escape_from(position + sidestep, edit sequence) else return :trapped
+  }
+
+  gap = gaps.at(escape.point)
+  address = pearls.address(sequence, gap.walls)
+  facet = sequence[address.size..]
+  pixel_width = escape.magnification * @frame.width / F64(@size)
+  depth = pearls.depth(@mirrors.circles, gap.walls, escape.point) / pixel_width
+  if address.is_empty() and not gap.is_closed {
+    return :backdrop(backdrop_color(@inks, facet), depth)
+  }
+
+  :pearl(pearl_color(@inks, address, facet), depth)
+}
+
+fn Lace.escape_from(self, position: Point, edit sequence: List<Size>) -> Escape? {
+  @mirrors.follow(@frame.to_plane(position, F64(@size)), @max_reflections, edit sequence)
+}
+
+// Returns the slope of the plane that best fits the depths of a pixel's samples.
+fn depth_slope(samples: [Sample; 4]) -> Point {
+  var slope = vec2(0.0, 0.0)
+  for index, offset in sample_offsets {
+    :pearl(_, depth) = samples[index] else continue
+    slope += offset.scale(depth / (2.0 * offset.length_squared()))
+  }
+
+  slope
 }

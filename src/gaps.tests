@@ -1,0 +1,38 @@
+import vectors { vec2 }
+
+const square: List<Circle> = [
+  Circle(1.0, 1.0, 1.0),
+  Circle(-1.0, -1.0, 1.0),
+  Circle(-1.0, 1.0, 1.0),
+  Circle(1.0, -1.0, 1.0),
+]
+
+fn walls_at(circles: [Circle], x: F64, y: F64) -> List<Size> {
+  mirrors = Mirrors.of(circles, 0.001) else panic("they overlap")
+  gaps = Gaps.between(mirrors)
+  gaps.at(vec2(x, y)).walls.sorted()
+}
+
+test "a gap's walls leave out the mirrors that are hidden behind them" {
+  circles = square + [Circle(0.0, 0.0, 0.4142)]
+  expect walls_at(circles, 0.5, 0.0) == [0, 3, 4]
+  expect walls_at(circles, 0.0, -0.5) == [1, 3, 4]
+  expect walls_at(circles, each(-5.0, 1.5, F64.infinity()), 0.0) == [0, 1, 2, 3]
+}
+
+test "an island is a wall only of the gap that it's in" {
+  circles = square + [Circle(0.0, 0.0, 0.1), Circle(5.0, 0.0, 1.0)]
+  expect walls_at(circles, 0.3, 0.0) == [0, 1, 2, 3, 4]
+  expect walls_at(circles, 3.0, 0.0) == [0, 1, 2, 3, 5]
+}
+
+test "an open chain has the same gap on both sides" {
+  expect walls_at(square[..3], each(0.0, -3.0), each(0.0, 0.1)) == [0, 1, 2]
+}
+
+test "a ring inside another ring's gap has a gap of its own" {
+  circles = square + square.map(circle => Circle { center: circle.center.scale(0.1), radius: 0.1 })
+  expect walls_at(circles, 0.0, 0.0) == [4, 5, 6, 7]
+  expect walls_at(circles, 0.3, 0.0) == [0, 1, 2, 3, 4, 5, 6, 7]
+  expect walls_at(circles, 3.0, 0.0) == [0, 1, 2, 3]
+}
