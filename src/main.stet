@@ -81,7 +81,7 @@ fn run(options: Options) {
   save_print(print_path, Lace {
     mirrors,
     inks: List.filled_by(rough.sketches.size, ink_for),
-    frame: Frame.around(adjusted.circles),
+    frame: Frame.around_lace(adjusted.circles),
     size: options.size,
     max_reflections: options.max_reflections,
   })
