@@ -5,6 +5,8 @@ import ./geometry { Circle, Pair }
 const max_length = 1e12
 const min_radius = 1e-12
 
+pub type Coordinate = F64 where it.abs() <= max_length, "must be from -1e12 to 1e12"
+
 pub data Sketch { name: Text, circle: Circle, is_pinned: Bool = false }
 
 // Each contact appears once, with the earlier circle first.
@@ -96,9 +98,9 @@ fn parse_sketch(words: [Str]) -> Sketch {
   sketch
 }
 
-fn parse_coordinate(word: Str) -> F64 {
-  if word.to_float() is some(number) and number.abs() <= max_length { return number }
-  fail Problem.bad_coordinate(word)
+fn parse_coordinate(word: Str) -> Coordinate {
+  number = word.to_float() else fail Problem.bad_coordinate(word)
+  Coordinate.of(number) else fail Problem.bad_coordinate(word)
 }
 
 fn parse_radius(word: Str) -> F64 {

@@ -2,13 +2,14 @@
 import cli
 import io
 import system
+import vectors { vec2 }
 import ./arrangement { arrange }
 import ./diagram { diagram }
 import ./frame { Frame }
-import ./geometry { Tolerance }
+import ./geometry { Circle, Tolerance }
 import ./inks { ink_for }
 import ./lace { Lace, Pixels, ReflectionLimit }
-import ./layout { Layout }
+import ./layout { Coordinate, Layout }
 import ./mirrors { Mirrors }
 import ./report { report }
 
@@ -19,10 +20,14 @@ data Options {
   diagram: cli.File?,  // where to save the diagram (default: circles.svg)
   tolerance: Tolerance = 0.001,  // the gap or overlap allowed, as a fraction of the smaller radius
   size: Pixels = 1600,  // the print's width and height in pixels
+  center: (Coordinate, Coordinate)?,  // the point at the middle of the print
+  zoom: Zoom = 1.0,  // how many times to enlarge the lace
   max_reflections: ReflectionLimit = 1000,  // when to give up on a pixel that hasn't escaped
 }
 
-Options is cli.Cli { layout as "LAYOUT" }
+Options is cli.Cli { layout as "LAYOUT", center as "--center X Y" }
+
+type Zoom = F64 where 1e-9 <= it <= 1e9, "must be from 1e-9 to 1e9"
 
 table Cause    | exit_code: u8 {
   overlap      | 1
@@ -59,6 +64,12 @@ fn save_print(path: Path, print: Lace) {
   io.save_with(path, add => print.write_ppm(add)) catch e { fail write_failed(e) }
 }
 
+fn chosen_frame(options: Options, circles: [Circle]) -> Frame {
+  whole = Frame.around_lace(circles)
+  center = if options.center is some((x, y)) { vec2(F64(x), F64(y)) } else { whole.center }
+  Frame { center, width: whole.width / options.zoom }
+}
+
 fn run(options: Options) {
   layout_path = options.layout.path()
   print_path: Path = options.print?.path() else "lace.ppm"
@@ -81,7 +92,7 @@ fn run(options: Options) {
   save_print(print_path, Lace {
     mirrors,
     inks: List.filled_by(rough.sketches.size, ink_for),
-    frame: Frame.around_lace(adjusted.circles),
+    frame: chosen_frame(options, adjusted.circles),
     size: options.size,
     max_reflections: options.max_reflections,
   })

@@ -95,8 +95,33 @@ test "a picture that can't be saved is reported" with scenarios {
 }
 
 test "an option that's out of range is refused" with scenarios {
-  option = each("--size 0", "--tolerance 0", "--tolerance 1", "--max-reflections 0")
+  option = each(
+    "--size 0",
+    "--tolerance 0",
+    "--tolerance 1",
+    "--max-reflections 0",
+    "--zoom 0",
+    "--center 0 2e12",
+  )
   with_layout("circle a 0 0 1", () => {
     expect run_command("in {option}").exit_code == 2 and read_file("circles.svg") is none
+  })
+}
+
+// Makes a print, and returns the different colors in it.
+fn colors_printed(arguments: Str) -> List<List<u8>> {
+  expect run_lace(arguments).exit_code == 0
+  ppm = read_file_bytes("lace.ppm") else panic("there's no print")
+  var found = List<List<u8>>()
+  for color in ppm.last_items(8 * 8 * 3).chunks(3) { found.push_unique(color) }
+  found
+}
+
+test "the print can look closely at any point" with scenarios {
+  with_layout("circle a 0 0 1", () => {
+    paper = colors_printed("in --center -5 0")
+    inside = colors_printed("in --zoom 2")
+    expect paper == [[0x14, 0x1a, 0x33]] and inside.size == 1 and inside != paper
+    expect colors_printed("in").size > 1
   })
 }
