@@ -5,7 +5,7 @@ import ./geometry { Circle, Point }
 import ./inks { Light }
 
 // A fixed count keeps the depth smooth from one sample to the next, which shading needs.
-const depth_refinements = 3
+const depth_refinements = 5
 
 // This points to the top left of the picture, and out of it.
 const lamp = vec3(-0.48, -0.6, 0.64)
@@ -34,8 +34,9 @@ pub fn depth(circles: [Circle], walls: [Size], point: Point) -> F64 {
     if wall != nearest and wall != next { closeness += 1.0 / standoff(circles[wall], point) }
   }
 
-  var estimate = ((near + next_near) / closeness).sqrt()
-  if estimate == 0.0 { return 0.0 }
+  // For three walls this is Descartes' circle theorem, and is already exact.
+  var estimate = (near * next_near + (near + next_near) / closeness).sqrt()
+  if walls.size == 3 or estimate == 0.0 { return estimate }
   for _ in 0..depth_refinements {
     open = (near / estimate).atan() + (next_near / estimate).atan()
     var filled = 0.0
@@ -76,5 +77,5 @@ pub fn shine(color: Light, slope: Point) -> Light {
   facing = normal.dot(lamp)
   glint = max(2.0 * facing * normal.z - lamp.z, 0.0)
   gloss = 0.6 * glint.powi(40) + 0.1 * glint.powi(4)
-  color.scale(0.1 + 1.05 * (0.5 + 0.5 * facing).powi(3)) + vec3(gloss, gloss, gloss)
+  color.scale(0.1 + 0.95 * (0.5 + 0.5 * facing).powi(3)) + vec3(gloss, gloss, gloss)
 }

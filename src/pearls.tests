@@ -15,14 +15,14 @@ fn even_ring(count: Size) -> List<Circle> {
   })
 }
 
-test "the depth in a round pearl is within 5% of the formula for a disk" (x: i8, y: i8) {
+test "the depth in a round pearl is within 1% of the formula for a disk" (x: i8, y: i8) {
   point = vec2(F64(x), F64(y)).scale(1.0 / 128.0)
   exact = (1.0 - point.length_squared()).abs() / 2.0
   for count in 3..=6 {
     circles = even_ring(count)
     if circles.any(circle => circle.contains(point)) { continue }
     walls: List<Size> = List.filled_by(count, index => index)
-    expect depth(circles, walls, point).is_near(exact, 0.05 * exact + 1e-6)
+    expect depth(circles, walls, point).is_near(exact, 0.01 * exact + 1e-6)
   }
 }
 
