@@ -5,6 +5,9 @@ import ./geometry { Circle, Pair }
 const max_length = 1e12
 const min_radius = 1e-12
 
+// Much farther from the origin than this, rounding couldn't tell a circle's rim from its center.
+const max_radii_from_origin = 1e9
+
 pub type Coordinate = F64 where it.abs() <= max_length, "must be from -1e12 to 1e12"
 
 pub data Sketch { name: Text, circle: Circle, is_pinned: Bool = false }
@@ -20,6 +23,7 @@ pub type Problem =
   | bad_name(Text)
   | bad_coordinate(Text)
   | bad_radius(Text)
+  | too_remote
   | unexpected_word(Text)
   | repeated_name(Text)
   | unknown_circle(Text)
@@ -33,6 +37,7 @@ pub fn Problem.message(self) -> Text {
     :bad_name(word) => "the name '{word}' has a character that can't be printed"
     :bad_coordinate(word) => "'{word}' isn't a coordinate from -1e12 to 1e12"
     :bad_radius(word) => "'{word}' isn't a radius from 1e-12 to 1e12"
+    :too_remote => "a coordinate can't be more than 1e9 times the radius"
     :unexpected_word(word) => "unexpected '{word}' after the radius"
     :repeated_name(name) => "there's already a circle named '{name}'"
     :unknown_circle(name) => "there's no circle named '{name}' above this line"
@@ -89,6 +94,10 @@ fn parse_sketch(words: [Str]) -> Sketch {
   [name, x, y, radius, ..] = words else fail Problem.incomplete_circle
   if name.chars.any(char => char.is_unsafe_to_print()) { fail Problem.bad_name(name) }
   circle = Circle(parse_coordinate(x), parse_coordinate(y), parse_radius(radius))
+  if circle.center.max_abs_component() > max_radii_from_origin * circle.radius {
+    fail Problem.too_remote
+  }
+
   var sketch = Sketch { name, circle }
   for word in words[4..] {
     if word != "pinned" { fail Problem.unexpected_word(word) }

@@ -34,6 +34,7 @@ test "a mistake is reported with its line" {
     ("circle d 1 2 0", Problem.bad_radius("0")),
     ("circle d 1 2 -3", Problem.bad_radius("-3")),
     ("circle d 1 2 2e12", Problem.bad_radius("2e12")),
+    ("circle d 1 -1e12 1e-9", Problem.too_remote),
     ("circle d 1 2 3 pined", Problem.unexpected_word("pined")),
     ("circle a 1 2 3", Problem.repeated_name("a")),
     ("touch a d", Problem.unknown_circle("d")),
