@@ -10,7 +10,7 @@ import ./geometry { Circle, Tolerance }
 import ./inks { ink_for }
 import ./lace { Lace, Pixels, ReflectionLimit }
 import ./layout { Coordinate, Layout }
-import ./mirrors { Mirrors }
+import ./mirrors { Mirrors, are_apart }
 import ./report { report }
 
 // Makes lace from circles that mirror one another.
@@ -71,6 +71,14 @@ fn chosen_frame(options: Options, circles: [Circle]) -> Frame {
 }
 
 fn run(options: Options) {
+  // A print is made only of the adjusted circles, and only if none overlap beyond the tolerance.
+  claim before save_print(_, print) { are_apart(print.mirrors.circles, options.tolerance) }
+  claim before save_print(_, print) {
+    last arrange returned adjusted and identical(print.mirrors.circles, adjusted.circles)
+  }
+
+  claim never uses files except [files.read, save_diagram, save_print]
+
   layout_path = options.layout.path()
   print_path: Path = options.print?.path() else "lace.ppm"
   diagram_path: Path = options.diagram?.path() else "circles.svg"
