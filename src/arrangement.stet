@@ -37,7 +37,7 @@ pub fn arrange(layout: Layout, tolerance: Tolerance) -> Arrangement {
 fn meet_most_contacts(layout: Layout, tolerance: Tolerance) -> List<Circle> {
   claim keeps_pins(layout.sketches, result)
 
-  sketches = layout.sketches
+  sketches = lift_out_wedged(layout.sketches, tolerance)
   var circles = meet_all(sketches, [], tolerance) else settle(sketches, [])
   var kept = List<Pair>()
 
@@ -62,6 +62,35 @@ fn meet_most_contacts(layout: Layout, tolerance: Tolerance) -> List<Circle> {
   }
 
   circles
+}
+
+// A free circle can be pushed from every side, with no way out. That would spoil every attempt at
+// the contacts, so such a circle starts again to the right of all the others.
+fn lift_out_wedged(sketches: [Sketch], tolerance: Tolerance) -> List<Sketch> {
+  claim has_same_pins(sketches, result)
+
+  if meet_all(sketches, [], tolerance) is not none { return sketches }
+  overlaps = overlapping_pairs(settle(sketches, []), tolerance)
+  var right_edge = sketches.map(sketch => sketch.circle.center.x + sketch.circle.radius).max()
+    else panic("an overlap takes two circles")
+  var lifted = copy sketches
+  for index, sketch in sketches {
+    invariant has_same_pins(sketches, lifted)
+
+    if sketch.is_pinned or not overlaps.any(pair => pair.has(index)) { continue }
+    lifted[index].circle.center.x = right_edge + 2.0 * sketch.circle.radius
+    right_edge += 3.0 * sketch.circle.radius
+  }
+
+  lifted
+}
+
+spec fn has_same_pins(before: [Sketch], after: [Sketch]) -> Bool {
+  after.size == before.size and every i in 0..before.size {
+    if before[i].is_pinned {
+      after[i].is_pinned and identical(after[i].circle, before[i].circle)
+    }
+  }
 }
 
 // Returns circles that meet all these contacts without overlapping, if it can find any.

@@ -39,6 +39,18 @@ test "a speck gets out from the middle of a huge circle" {
   expect adjusted.overlaps.is_empty() and adjusted.circles[1].radius > 0.1
 }
 
+test "a circle that's wedged among pinned ones gets out, and contacts are still met" {
+  adjusted = arranged("""
+    circle a 1 5 3.5 pinned
+    circle b 6 5 2 pinned
+    circle c 5 1 3 pinned
+    circle wedged 4.3 3.9 0.1
+    circle far -5 5 1
+    touch far a
+    """)
+  expect adjusted.unmet.is_empty() and not adjusted.overlaps.any(pair => pair.has(3))
+}
+
 type Small = Int where 0 <= it <= 6
 data Scribble { x: Small, y: Small, size: Small, is_pinned: Bool, touches: [Bool; 5] }
 type Scribbles = List<Scribble> where it.size <= 6

@@ -17,7 +17,7 @@ pub fn diagram(layout: Layout, arrangement: Arrangement) -> Text {
 
   var shapes = List<Html>()
   for index, sketch in layout.sketches {
-    overlaps = arrangement.overlaps.any(pair => pair.first == index or pair.second == index)
+    overlaps = arrangement.overlaps.any(pair => pair.has(index))
     shapes.push(outline(circles[index], sketch, overlaps))
     shapes.push(label(circles[index], sketch.name))
   }

@@ -47,6 +47,8 @@ pub fn Circle.reflect(self, point: Point) -> Point {
   @center + (point - @center).scale(@magnification(point))
 }
 
+pub fn Pair.has(self, index: Size) -> Bool { @first == index or @second == index }
+
 pub fn Pair.touches(self, circles: [Circle], tolerance: Tolerance) -> Bool {
   circles[@first].touches(circles[@second], tolerance)
 }
