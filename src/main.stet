@@ -22,7 +22,7 @@ data Options {
   size: Pixels = 1600,  // the print's width and height in pixels
   center: (Coordinate, Coordinate)?,  // the point at the middle of the print
   zoom: Zoom = 1.0,  // how many times to enlarge the lace
-  max_reflections: ReflectionLimit = 1000,  // when to give up on a pixel that hasn't escaped
+  max_reflections: ReflectionLimit = 10_000,  // when to give up on a pixel that hasn't escaped
 }
 
 Options is cli.Cli { layout as "LAYOUT", center as "--center X Y" }
