@@ -83,3 +83,16 @@ test "whatever is sketched, pins hold and the lists tell the truth" (scribbles: 
     }
   }
 }
+
+const gasket: Str = embed "../examples/gasket.lace"
+const flower: Str = embed "../examples/flower.lace"
+const doily: Str = embed "../examples/doily.lace"
+
+test "the examples meet all their contacts, close to where they were sketched" {
+  rough = parse(each(gasket, flower, doily))
+  adjusted = arrange(rough, tolerance)
+  expect adjusted.unmet.is_empty() and adjusted.overlaps.is_empty()
+  for index, sketch in rough.sketches {
+    expect sketch.circle.contains(adjusted.circles[index].center)
+  }
+}

@@ -18,9 +18,43 @@ expect_text() {
   grep -qF -- "$2" "$1" || { echo "expected '$2' in $1, but got: $(cat "$1")"; exit 1; }
 }
 
-printf 'circle a 0 0 1\ncircle b 2 0 1\n' > in
-expect_exit 0 "$PROGRAM" in
-diff in out
+cat > gasket <<END
+circle top 0 10 8
+circle left -9 -5 9 pinned
+circle right 9 -5 9 pinned
+circle heart 0 0 2
+ring top left right
+touch heart top left right
+END
+
+# A print of the default size is complete, and the same on every run.
+expect_exit 0 "$PROGRAM" gasket
+expect_text out 'circle left -9 -5 9 pinned'
+expect_text circles.svg '>heart</text>'
+test "$(wc -c < lace.ppm)" -eq $((17 + 1600 * 1600 * 3))
+expect_exit 0 "$PROGRAM" gasket --print again.ppm
+cmp lace.ppm again.ppm
+
+echo 'circle intruder -9 -9 9 pinned' >> gasket
+expect_exit 1 "$PROGRAM" gasket --print refused.ppm
+expect_text out 'overlap: left and intruder'
+test ! -e refused.ppm
+
+# A rough honeycomb of 1,024 circles meets all of its 2,945 contacts.
+awk 'BEGIN {
+  for (row = 0; row < 32; row++) for (column = 0; column < 32; column++) {
+    n = 32 * row + column
+    print "circle", n, 2 * column + row % 2 + sin(n) / 4, 1.7 * row + sin(3 * n) / 4, 1 + sin(7 * n) / 4
+    if (column > 0) print "touch", n, n - 1
+    if (row > 0) print "touch", n, n - 32
+    if (row % 2 == 1 && column < 31) print "touch", n, n - 31
+    if (row % 2 == 0 && row > 0 && column > 0) print "touch", n, n - 33
+  }
+}' > honeycomb
+test "$(grep -c '^touch' honeycomb)" -eq 2945
+expect_exit 0 "$PROGRAM" honeycomb --size 200
+test "$(grep -c '^circle' out)" -eq 1024
+test "$(wc -l < out)" -eq 1024
 
 expect_exit 2 "$PROGRAM" missing
 expect_text err 'no such file or folder'
