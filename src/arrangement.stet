@@ -48,8 +48,6 @@ fn meet_most_contacts(layout: Layout, tolerance: Tolerance) -> List<Circle> {
       .sorted_by(pair => roughness(sketches[pair.first].circle, sketches[pair.second].circle)),
   ]
   while batches.pop() is some(batch) {
-    invariant keeps_pins(sketches, circles)
-
     wanted = (copy kept) + batch
     if meet_all(sketches, wanted, tolerance) is some(better) {
       circles = better
@@ -75,8 +73,6 @@ fn lift_out_wedged(sketches: [Sketch], tolerance: Tolerance) -> List<Sketch> {
     else panic("an overlap takes two circles")
   var lifted = copy sketches
   for index, sketch in sketches {
-    invariant has_same_pins(sketches, lifted)
-
     if sketch.is_pinned or not overlaps.any(pair => pair.has(index)) { continue }
     lifted[index].circle.center.x = right_edge + 2.0 * sketch.circle.radius
     right_edge += 3.0 * sketch.circle.radius

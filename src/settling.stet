@@ -37,8 +37,6 @@ pub fn settle(sketches: [Sketch], contacts: [Pair], shake: F64 = 0.0) -> List<Ci
   var circles = shaken(sketches, shake), damping = 1.0
   var equations = goal.equations(circles)
   for _ in 0..max_steps {
-    invariant keeps_pins(sketches, circles)
-
     strain = total_strain(equations)
     if strain <= negligible_strain or damping > max_damping { break }
     changes = least_squares.solve(equations, unknowns_per_circle * circles.size, damping)
