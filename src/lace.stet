@@ -1,5 +1,4 @@
 // The lace print, as a binary PPM.
-import arrays
 import parallel
 import vectors { Vec3, vec2 }
 import ./frame { Frame }
@@ -59,7 +58,11 @@ fn Lace.row(self, gaps: Gaps, y: Int) -> List<u8> {
 
 // `sequence` is only scratch space, which saves allocating a list for each sample.
 fn Lace.pixel(self, gaps: Gaps, center: Point, edit sequence: List<Size>) -> Light {
-  samples = arrays.map(sample_offsets, offset => @sample(gaps, center + offset, edit sequence))
+  var samples = [Sample.trapped; 4]
+  for index, offset in sample_offsets {
+    samples[index] = @sample(gaps, center + offset, edit sequence)
+  }
+
   slope = depth_slope(samples)
   var total = Vec3<F64>.zero()
   for sample in samples {
