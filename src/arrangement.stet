@@ -1,6 +1,7 @@
 // The adjusted circles, and what's still wrong with them.
-import ./geometry { Circle, Pair, Tolerance, pairs_where }
+import ./geometry { Circle, Pair, Tolerance, is_in_order, pairs_where }
 import ./layout { Layout, Sketch }
+import ./mirrors { are_apart }
 import ./settling { keeps_pins, settle }
 
 // The sketch is tried as it stands, and then shaken, since circles that are placed symmetrically,
@@ -25,6 +26,24 @@ pub fn arrange(layout: Layout, tolerance: Tolerance) -> Arrangement {
   claim every pair in result.unmet {
     layout.contacts.has(pair) and not pair.touches(result.circles, tolerance)
   }
+
+  // Every two circles that overlap are listed once, and nothing else is.
+  claim is_in_order(result.overlaps)
+  claim every second in 0..result.circles.size {
+    every first in 0..second {
+      if result.circles[first].overlaps(result.circles[second], tolerance) {
+        result.overlaps.has(Pair { first, second })
+      }
+    }
+  }
+
+  claim every pair in result.overlaps {
+    pair.first < pair.second < result.circles.size
+      and result.circles[pair.first].overlaps(result.circles[pair.second], tolerance)
+  }
+
+  // So a pair is listed just when the circles aren't fit to be mirrors.
+  claim result.overlaps.is_empty() == are_apart(result.circles, tolerance)
 
   circles = meet_most_contacts(layout, tolerance)
   unmet = layout.contacts.filter(pair => not pair.touches(circles, tolerance))

@@ -33,6 +33,9 @@ pub fn Circle.touches(self, other: Circle, tolerance: Tolerance) -> Bool {
 
 // The test is negated so that a clearance that isn't a number counts as an overlap.
 pub fn Circle.overlaps(self, other: Circle, tolerance: Tolerance) -> Bool {
+  // Two circles that count as touching never stop the print.
+  claim not (result and @touches(other, tolerance))
+
   not (@clearance(other) >= -@allowance(other, tolerance))
 }
 
@@ -55,12 +58,54 @@ pub fn Pair.touches(self, circles: [Circle], tolerance: Tolerance) -> Bool {
 
 // Returns each pair that passes the test once, with the earlier circle first.
 pub fn pairs_where(circles: [Circle], is_wanted: fn(Circle, Circle) -> Bool) -> List<Pair> {
+  claim every pair in result {
+    pair.first < pair.second < circles.size and is_wanted(circles[pair.first], circles[pair.second])
+  }
+
+  claim every second in 0..circles.size {
+    every first in 0..second {
+      if is_wanted(circles[first], circles[second]) { result.has(Pair { first, second }) }
+    }
+  }
+
+  claim is_in_order(result)
+
   var pairs = List<Pair>()
   for first, circle in circles {
+    invariant is_in_order(pairs) and every pair in pairs { pair.first < first }
+    invariant every pair in pairs { pair.second < circles.size }
+    invariant every j in 0..circles.size {
+      every i in 0..min(j, first) {
+        if is_wanted(circles[i], circles[j]) { pairs.has(Pair { first: i, second: j }) }
+      }
+    }
+
     for second in first + 1..circles.size {
+      invariant is_in_order(pairs) and every pair in pairs { pair.second < circles.size }
+      invariant every pair in pairs {
+        pair.first < first or (pair.first == first and pair.second < second)
+      }
+
+      invariant every j in 0..circles.size {
+        every i in 0..j {
+          if (i < first or (i == first and j < second)) and is_wanted(circles[i], circles[j]) {
+            pairs.has(Pair { first: i, second: j })
+          }
+        }
+      }
+
       if is_wanted(circle, circles[second]) { pairs.push(Pair { first, second }) }
     }
   }
 
   pairs
+}
+
+// This leaves no room for a pair to appear twice.
+pub spec fn is_in_order(pairs: [Pair]) -> Bool {
+  every j in 0..pairs.size {
+    every i in 0..j {
+      (pairs[i].first, pairs[i].second) < (pairs[j].first, pairs[j].second)
+    }
+  }
 }

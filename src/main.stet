@@ -77,6 +77,21 @@ fn run(options: Options) {
     last arrange returned adjusted and identical(print.mirrors.circles, adjusted.circles)
   }
 
+  // A print comes with no listed overlap, and one that's refused comes with at least one.
+  claim before save_print(_, _) {
+    last arrange returned adjusted and adjusted.overlaps.is_empty()
+  }
+
+  claim if fails Failure { cause: :overlap, .. } {
+    io.write_stdout returned _
+      and last arrange returned adjusted
+      and not adjusted.overlaps.is_empty()
+  }
+
+  claim if succeeds {
+    save_diagram returned _ and io.write_stdout returned _ and save_print returned _
+  }
+
   claim never uses files except [files.read, save_diagram, save_print]
 
   layout_path = options.layout.path()

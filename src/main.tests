@@ -78,6 +78,19 @@ test "an overlap beyond the tolerance stops the print, but not the diagram" with
   })
 }
 
+test "an overlap of exactly the tolerance is neither listed nor refused" with scenarios {
+  circles = "circle a 0 0 1 pinned\ncircle b 1.75 0 1 pinned\n"
+  with_layout(circles + "touch a b", () => {
+    expect run_lace("in --tolerance 0.25") == CommandResult { stdout: circles }
+    expect run_lace("in --tolerance 0.24999999999999997") == CommandResult {
+      exit_code: 1,
+      stdout: circles
+        + "unmet contact: a and b are 0.25 too close\noverlap: a and b are 0.25 too close\n",
+      stderr: "lace: circles still overlap, so no print was made\n",
+    }
+  })
+}
+
 test "the print never replaces the diagram" with scenarios {
   with_layout("circle a 0 0 1", () => {
     expect run_lace("in --print out --diagram ./out")
