@@ -42,6 +42,10 @@ fn bad_input(message: Str) -> Failure { Failure { cause: :bad_input, message } }
 fn write_failed(error: io.Error) -> Failure { Failure { cause: :write_failed, message: "{error}" } }
 
 fn read_layout(path: Path) -> Layout {
+  claim if succeeds {
+    any io.read_text(from) returned text { from == path and identical(result, layout.parse(text)) }
+  }
+
   text = io.read_text(path) catch e { fail bad_input("{e}") }
   rough = layout.parse(text) catch mistake {
     fail bad_input("line {mistake.line_number}: {mistake.problem.message()}")
@@ -71,6 +75,27 @@ fn chosen_frame(options: Options, circles: [Circle]) -> Frame {
 }
 
 fn run(options: Options) {
+  // What's adjusted is the layout that was read, to the tolerance that was asked for.
+  claim arrange.calls.size <= 1
+  claim before arrange(rough, tolerance) {
+    last read_layout(path) returned found
+      and path == options.layout.path()
+      and identical(rough, found)
+      and identical(tolerance, options.tolerance)
+  }
+
+  // The diagram and the report are of that layout as it was adjusted, and nothing else is printed.
+  claim before io.save(_, svg) {
+    last arrange(rough, _) returned adjusted and svg == diagram(rough, adjusted).bytes
+  }
+
+  claim before io.write_stdout(text) {
+    last arrange(rough, _) returned adjusted and text == report(rough.sketches, adjusted).bytes
+  }
+
+  claim io.write_stdout.calls.size <= 1
+  claim never uses Stdout except [io.write_stdout]
+
   // A print is made only of the adjusted circles, and only if none overlap beyond the tolerance.
   claim before save_print(_, print) { are_apart(print.mirrors.circles, options.tolerance) }
   claim before save_print(_, print) {
@@ -122,6 +147,20 @@ fn run(options: Options) {
 }
 
 fn main() -> u8 {
+  claim run.calls.size <= 1
+  claim before run(options) {
+    last cli.read<Options> returned asked and identical(options, asked)
+  }
+
+  claim never uses files except [run]
+  claim never uses Stdout except [run, cli.read, cli.report]
+
+  // The exit code tells a print that was made from one that an overlap stopped.
+  claim if cli.read<Options> returned _ {
+    (result == 0) == (run returned _)
+      and (result == 1) == (run failed Failure { cause: :overlap, .. })
+  }
+
   options = cli.read<Options>("lace") catch e { return cli.report(e) }
   run(options) catch failure {
     return io.report(failure.cause.exit_code, "lace: {system.unquoted_line(failure.message)}")

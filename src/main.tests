@@ -45,6 +45,19 @@ test "the diagram is saved" with scenarios {
   })
 }
 
+test "the diagram shows the circles as adjusted, to the tolerance that was asked for"
+    with scenarios {
+  (tolerance, dashes) = each((0.001, 1), (0.3, 0))
+  circles = "circle a 0 0 1 pinned\ncircle b 3 0 1\ncircle c 0 2.25 1 pinned\n"
+  with_layout(circles + "touch a b c", () => {
+    expect run_lace("in --tolerance {tolerance}").exit_code == 0
+    svg = read_file("circles.svg") else panic("there's no diagram")
+
+    // The picture spans 5.5 units in 800 pixels, and b grows to a radius of 1.5.
+    expect svg.contains(`r="218.18"`) and svg.count("<line") == dashes
+  })
+}
+
 test "the layout is never overwritten" with scenarios {
   with_layout("circle a 0 0 1", () => {
     expect run_lace("in --diagram ./in")
@@ -136,5 +149,63 @@ test "the print can look closely at any point" with scenarios {
     inside = colors_printed("in --zoom 2")
     expect paper == [[0x14, 0x1a, 0x33]] and inside.size == 1 and inside != paper
     expect colors_printed("in").size > 1
+  })
+}
+
+type Small = Int where 0 <= it <= 6
+data Scribble { x: Small, y: Small, size: Small, is_pinned: Bool, touches: [Bool; 4] }
+type Scribbles = List<Scribble> where 1 <= it.size <= 5
+
+fn Scribble.line(self, index: Int) -> Text {
+  "circle c{index} {@x} {@y} {0.5 + F64(@size) / 2.0}{if @is_pinned { " pinned" } else { "" }}"
+}
+
+fn layout_text(scribbles: [Scribble]) -> Text {
+  var text = ""
+  for second, scribble in scribbles {
+    text += scribble.line(second) + "\n"
+    for first in 0..second {
+      if scribble.touches[first] { text += "touch c{second} c{first}\n" }
+    }
+  }
+
+  text
+}
+
+// Returns the gap between two lines of the report as a fraction of the smaller radius, and how far
+// off that can be, since the report rounds to seven digits.
+fn reported_gap(line: Str, other_line: Str) -> (F64, F64) {
+  [x, y, radius, other_x, other_y, other_radius] = "{line} {other_line}".words()
+      .filter_map(word => word.to_float())
+    else panic("a circle has three numbers")
+  (total, smaller) = (radius + other_radius, min(radius, other_radius))
+  (((x - other_x).hypot(y - other_y) - total) / smaller, 2e-6 * total / smaller)
+}
+
+test "the report is true of the circles that it lists" (scribbles: Scribbles, is_loose: Bool)
+    with scenarios {
+  tolerance = if is_loose { 0.3 } else { 0.001 }
+  with_layout(layout_text(scribbles), () => {
+    outcome = run_lace("in --tolerance {tolerance}")
+    lines = outcome.stdout.lines()
+    var listed_count = 0
+    for second, scribble in scribbles {
+      expect lines[second].starts_with("circle c{second} ")
+      if scribble.is_pinned { expect lines[second] == scribble.line(second) }
+      for first in 0..second {
+        unmet = outcome.stdout.count("unmet contact: c{first} and c{second} ")
+        overlaps = outcome.stdout.count("overlap: c{first} and c{second} ")
+        listed_count += unmet + overlaps
+        (gap, error) = reported_gap(lines[first], lines[second])
+        if (gap.abs() - tolerance).abs() <= error { continue }
+        expect unmet == if scribble.touches[first] and gap.abs() > tolerance { 1 } else { 0 }
+        expect overlaps == if gap < -tolerance { 1 } else { 0 }
+      }
+    }
+
+    expect lines.size == scribbles.size + listed_count
+    has_overlap = outcome.stdout.contains("overlap: ")
+    expect outcome.exit_code == if has_overlap { 1 } else { 0 }
+    expect (read_file_bytes("lace.ppm") is none) == has_overlap
   })
 }
