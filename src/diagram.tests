@@ -23,3 +23,33 @@ test "overlaps and unmet contacts are marked in red" {
 test "a name can't add markup" {
   expect diagram_of("circle <b>&é 0 0 1").contains(">&lt;b&gt;&amp;é</text>")
 }
+
+test "each circle and each contact gets its own mark, where it was adjusted to" {
+  rough =
+    parse("circle a 0 0 1 pinned\ncircle b 0 0 1\ncircle c 0 0 1\ncircle d 0 0 1\ntouch b a d")
+  adjusted = Arrangement {
+    circles: [
+      Circle(-4.0, 4.0, 1.0),
+      Circle(-1.0, 4.0, 2.0),
+      Circle(3.0, -2.0, 2.0),
+      Circle(3.0, -3.0, 0.5),
+    ],
+    unmet: [geometry.Pair { first: 1, second: 3 }],
+    overlaps: [geometry.Pair { first: 2, second: 3 }],
+  }
+
+  // With its margins, the picture spans 11 units in 800 pixels, around the point (0, 1).
+  expect diagram(rough, adjusted).replace("\"", "'").lines()[3..] == [
+    "<g stroke='black' fill-opacity='0.12'><circle cx='109.09' cy='181.82' r='72.73'/></g>",
+    "<text x='109.09' y='181.82' dy='0.35em' font-size='22'>a</text>",
+    "<g stroke='black' fill-opacity='0'><circle cx='327.27' cy='181.82' r='145.45'/></g>",
+    "<text x='327.27' y='181.82' dy='0.35em' font-size='22'>b</text>",
+    "<g stroke='red' stroke-width='2' fill-opacity='0'><circle cx='618.18' cy='618.18' r='145.45'/></g>",
+    "<text x='618.18' y='618.18' dy='0.35em' font-size='22'>c</text>",
+    "<g stroke='red' stroke-width='2' fill-opacity='0'><circle cx='618.18' cy='690.91' r='36.36'/></g>",
+    "<text x='618.18' y='690.91' dy='0.35em' font-size='22'>d</text>",
+    "<circle cx='181.82' cy='181.82' r='3.5'/>",
+    "<line x1='327.27' y1='181.82' x2='618.18' y2='690.91' stroke='red' stroke-dasharray='6'/>",
+    "</svg>",
+  ]
+}

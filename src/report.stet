@@ -4,6 +4,20 @@ import ./geometry { Circle, Pair }
 import ./layout { Sketch }
 
 pub fn report(sketches: [Sketch], arrangement: Arrangement) -> Text {
+  // There's a line for each circle, each unmet contact and each overlap, and nothing else.
+  claim {
+    adjusted = arrangement.circles
+    circle_lines =
+      range_list(0, sketches.size).flat_map(i => circle_line(sketches[i], adjusted[i]).bytes)
+    unmet_lines = arrangement.unmet.flat_map(
+      pair => "unmet contact: {names(sketches, pair)} {fault(adjusted, pair)}\n".bytes
+    )
+    overlap_lines = arrangement.overlaps.flat_map(
+      pair => "overlap: {names(sketches, pair)} {fault(adjusted, pair)}\n".bytes
+    )
+    result == circle_lines + unmet_lines + overlap_lines
+  }
+
   circles = arrangement.circles
   var text = ""
   for index, sketch in sketches { text += circle_line(sketch, circles[index]) }
