@@ -37,6 +37,23 @@ table Cause    | exit_code: u8 {
 
 type Failure { cause: Cause, message: Text }
 
+// Files change only by these two calls, and neither is given a path that leads to the layout.
+claim never uses files except [files.read, io.save, io.save_with]
+claim before io.save(path, _) { is_not_the_layout(path) }
+claim before io.save_with(path, _, _) { is_not_the_layout(path) }
+
+// Nor does the print replace the diagram. That's asked once the diagram exists.
+claim before io.save_with(print_path, _, _) {
+  after io.save(diagram_path, _) returned _ {
+    io.is_same_file(diagram_path, print_path) returned false
+  }
+}
+
+spec fn is_not_the_layout(path: Path) -> Bool {
+  last cli.read<Options> returned options
+    and io.is_same_file(options.layout.path(), path) returned false
+}
+
 fn bad_input(message: Str) -> Failure { Failure { cause: :bad_input, message } }
 
 fn write_failed(error: io.Error) -> Failure { Failure { cause: :write_failed, message: "{error}" } }

@@ -1,4 +1,5 @@
 // These tests run the real main on a simulated machine.
+import file_details
 import server/scenarios { CommandResult, read_file, read_file_bytes, run_command, write_file }
 
 // Runs a test's commands on a machine that has this layout in the file "in".
@@ -64,6 +65,50 @@ test "the layout is never overwritten" with scenarios {
       == refusal("the layout and the diagram can't be the same file")
     expect run_lace("in --print in") == refusal("the layout and the print can't be the same file")
     expect read_file("in") == "circle a 0 0 1"
+  })
+}
+
+test "a layout that has a picture's default name isn't overwritten" with scenarios {
+  (name, picture) = each(("circles.svg", "diagram"), ("lace.ppm", "print"))
+  with_layout("", () => {
+    write_file(name, "circle a 0 0 1")
+    expect run_lace(name) == refusal("the layout and the {picture} can't be the same file")
+    expect read_file(name) == "circle a 0 0 1"
+  })
+}
+
+test "the layout isn't overwritten through a link" with scenarios {
+  picture = each("diagram", "print")
+  (layout_name, output) = each(
+    ("in", "soft"),
+    ("soft", "in"),
+    ("in", "hard"),
+    ("in", "folder/in"),
+    ("soft", "folder/hard"),
+  )
+  with_layout("circle a 0 0 1", () => {
+    scenarios.main_host().edit_disk(disk => {
+      with Fs, Disk, FileInfo, FileControl = edit disk {
+        file_details.make_symlink("in", "soft")
+        file_details.make_symlink(".", "folder")
+        file_details.make_hard_link("in", "hard")
+      }
+    })
+
+    expect run_lace("{layout_name} --{picture} {output}")
+      == refusal("the layout and the {picture} can't be the same file")
+    expect read_file("in") == "circle a 0 0 1"
+    expect read_file("circles.svg") is none and read_file("lace.ppm") is none
+  })
+}
+
+test "nothing is saved if a picture's path can't be compared with the layout's" with scenarios {
+  option = each("--print", "--diagram")
+  with_layout("circle a 0 0 1", () => {
+    scenarios.main_host().edit_disk(disk => { disk.denied = ["out"] })
+    expect run_lace("in {option} out")
+      == CommandResult { exit_code: 3, stderr: "lace: \"out\": access is denied\n" }
+    expect read_file("circles.svg") is none and read_file("lace.ppm") is none
   })
 }
 

@@ -35,6 +35,24 @@ test "$(wc -c < lace.ppm)" -eq $((17 + 1600 * 1600 * 3))
 expect_exit 0 "$PROGRAM" gasket --print again.ppm
 cmp lace.ppm again.ppm
 
+# No link on a real disk lets a picture replace the layout, or the print replace the diagram.
+cp gasket original
+ln -s gasket soft
+ln gasket hard
+ln -s . folder
+for link in soft hard folder/gasket; do
+  for picture in diagram print; do
+    expect_exit 2 "$PROGRAM" gasket "--$picture" "$link"
+    expect_text err "the layout and the $picture can't be the same file"
+    expect_exit 2 "$PROGRAM" "$link" "--$picture" gasket
+    expect_text err "the layout and the $picture can't be the same file"
+    cmp gasket original
+  done
+done
+ln -s new.svg dangling
+expect_exit 2 "$PROGRAM" gasket --diagram new.svg --print dangling
+expect_text new.svg '<svg '
+
 echo 'circle intruder -9 -9 9 pinned' >> gasket
 expect_exit 1 "$PROGRAM" gasket --print refused.ppm
 expect_text out 'overlap: left and intruder'
