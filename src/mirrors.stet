@@ -48,12 +48,18 @@ pub fn Mirrors.follow(self, start: Point, limit: Size, edit sequence: List<Size>
     }
   }
 
+  // The outcome depends on the point alone, and not on what was in `sequence` before.
+  claim sequence == reflections(@circles, start, limit)
+  claim identical(result, escape_after(@circles, start, sequence))
+
   sequence.clear()
   var point = start, magnification = 1.0
   while @next_mirror(point, sequence.last()) is some(index) {
     invariant every step in 1..sequence.size { sequence[step - 1] != sequence[step] }
     invariant sequence.size <= limit and is_path(@circles, start, sequence)
     invariant identical(point, image(@circles, start, sequence))
+    invariant identical(magnification, enlargement(@circles, start, sequence))
+    invariant sequence == reflections(@circles, start, sequence.size)
 
     if sequence.size == limit { return none }
     magnification *= @circles[index].magnification(point)
@@ -61,11 +67,14 @@ pub fn Mirrors.follow(self, start: Point, limit: Size, edit sequence: List<Size>
     sequence.push(index)
   }
 
+  proof escaped_points_stay_out(@circles, start, sequence.size, limit)
   Escape { point, magnification }
 }
 
 // Rounding can leave a point just inside the mirror that it came out of, so that one is skipped.
 fn Mirrors.next_mirror(self, point: Point, previous: Size?) -> Size? {
+  claim result == first_mirror(@circles, point, previous)
+
   for index, circle in @circles {
     if circle.contains(point) and previous != index { return index }
   }
@@ -85,4 +94,45 @@ spec fn is_path(circles: [Circle], start: Point, sequence: [Size]) -> Bool {
   circle = circles.get(last) else return false
   earlier = sequence[..sequence.size - 1]
   is_path(circles, start, earlier) and circle.contains(image(circles, start, earlier))
+}
+
+// The first `limit` mirrors that a point is reflected through, or all of them if it escapes sooner.
+pub spec fn reflections(circles: [Circle], start: Point, limit: Int) -> [Size] {
+  claim result.size <= max(limit, 0)
+
+  if limit <= 0 { return [] }
+  earlier = reflections(circles, start, limit - 1)
+  next = first_mirror(circles, image(circles, start, earlier), earlier.last()) else return earlier
+  earlier + [next]
+}
+
+// Where these reflections let a point out, or none if it's due another.
+pub spec fn escape_after(circles: [Circle], start: Point, sequence: [Size]) -> Escape? {
+  point = image(circles, start, sequence)
+  if first_mirror(circles, point, sequence.last()) is not none { return none }
+  Escape { point, magnification: enlargement(circles, start, sequence) }
+}
+
+spec fn first_mirror(circles: [Circle], point: Point, previous: Size?) -> Size? {
+  for index, circle in circles {
+    if previous != index and circle.contains(point) { return Size.of(index) }
+  }
+
+  none
+}
+
+spec fn enlargement(circles: [Circle], start: Point, sequence: [Size]) -> F64 {
+  last = sequence.last() else return 1.0
+  circle = circles.get(last) else return 1.0
+  earlier = sequence[..sequence.size - 1]
+  enlargement(circles, start, earlier) * circle.magnification(image(circles, start, earlier))
+}
+
+proof fn escaped_points_stay_out(circles: [Circle], start: Point, count: Int, limit: Int) {
+  require 0 <= count <= limit
+  require escape_after(circles, start, reflections(circles, start, count)) is not none
+  decreases limit
+  claim reflections(circles, start, limit) == reflections(circles, start, count)
+
+  if count < limit { escaped_points_stay_out(circles, start, count, limit - 1) }
 }
