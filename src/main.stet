@@ -82,6 +82,11 @@ fn save_diagram(path: Path, svg: Str) {
 }
 
 fn save_print(path: Path, print: Lace) {
+  claim before Lace.write_ppm(written, _) { identical(written, print) }
+  claim if succeeds {
+    io.save_with returned _ and Lace.write_ppm.calls.size == 1 and Lace.write_ppm returned _
+  }
+
   io.save_with(path, add => print.write_ppm(add)) catch e { fail write_failed(e) }
 }
 
@@ -132,6 +137,15 @@ fn run(options: Options) {
 
   claim if succeeds {
     save_diagram returned _ and io.write_stdout returned _ and save_print returned _
+  }
+
+  // The print has the size, the view and the limit that were asked for, and each circle's own ink.
+  claim before save_print(_, print) {
+    print.size == options.size
+      and print.max_reflections == options.max_reflections
+      and identical(print.frame, chosen_frame(options, print.mirrors.circles))
+      and print.inks.size == print.mirrors.circles.size
+      and every index, ink in print.inks { identical(ink, ink_for(index)) }
   }
 
   claim never uses files except [files.read, save_diagram, save_print]
