@@ -69,3 +69,23 @@ test "the order of the reflections matters, and the latest counts most" {
   expect (dye(inks, [0, 1]) - vec3(0.3, 0.7, 0.0)).length() < 1e-9
   expect (dye(inks, [1, 0]) - vec3(0.7, 0.3, 0.0)).length() < 1e-9
 }
+
+test "seven inks go to the circles in turn" (index: u16) {
+  expect to_bytes(ink_for(0)) == [0xe8, 0x50, 0x6e] and ink_for(Int(index) + 7) == ink_for(index)
+  for step in 1..7 { expect ink_for(Int(index) + step) != ink_for(index) }
+}
+
+test "a pearl takes its address's dye, tinted in every other facet" {
+  inks = [vec3(1.0, 0.0, 0.0), vec3(0.0, 1.0, 0.0), vec3(0.0, 0.0, 1.0)]
+  expect pearl_color(inks, [], []) == ivory and pearl_color(inks, [0], [1, 2]) == inks[0]
+  expect (pearl_color(inks, [0, 1, 2], []) - vec3(0.09, 0.21, 0.7)).length() < 1e-9
+  expect (pearl_color(inks, [0], [1]) - vec3(0.86, 0.14, 0.0)).length() < 1e-9
+  expect (pearl_color(inks, [], [2]) - (ivory.scale(0.45) + vec3(0.0, 0.0, 0.55))).length() < 1e-9
+}
+
+test "the paper takes up more ink with each reflection, in stripes" {
+  inks = [vec3(1.0, 0.0, 0.0), vec3(0.0, 1.0, 0.0)]
+  expect backdrop_color(inks, []) == paper
+  expect (backdrop_color(inks, [1]) - paper.mix(inks[1], 1.0 / 25.0)).length() < 1e-9
+  expect (backdrop_color(inks, [1, 0]) - paper.mix(vec3(0.7, 0.3, 0.0), 1.0 / 52.0)).length() < 1e-9
+}

@@ -1,23 +1,22 @@
+import random
 import ./geometry { Circle }
 import ./inks { ink_for, paper }
 
 const size = 100
 const header = "P6\n100 100\n255\n"
 
-fn print_of(circles: [Circle], frame: Frame) -> List<u8> {
+fn lace_of(circles: [Circle], frame: Frame) -> Lace {
   mirrors = Mirrors.of(circles, 0.001) else panic("they overlap")
-  lace = Lace {
-    mirrors,
-    inks: List.filled_by(circles.size, ink_for),
-    frame,
-    size,
-    max_reflections: 500,
-  }
+  Lace { mirrors, inks: List.filled_by(circles.size, ink_for), frame, size, max_reflections: 500 }
+}
 
+fn Lace.ppm(self) -> List<u8> {
   var ppm = List<u8>()
-  lace.write_ppm(bytes => ppm.extend(bytes))
+  @write_ppm(bytes => ppm.extend(bytes))
   ppm
 }
+
+fn print_of(circles: [Circle], frame: Frame) -> List<u8> { lace_of(circles, frame).ppm() }
 
 fn color_at(ppm: [u8], x: Int, y: Int) -> [u8; 3] {
   at = header.size + 3 * (y * size + x)
@@ -54,4 +53,95 @@ test "a sample on a mirror's exact center leaves no blemish" {
   expect frame.to_plane(vec2(50.5, 50.5) + sample_offsets[0], 100.0) == flower[0].center
   ppm = print_of(flower, frame)
   expect color_at(ppm, 49, 49)[0] > color_at(ppm, 50, 50)[0] > color_at(ppm, 51, 51)[0]
+}
+
+// A plain version of the print, which follows each sample from scratch by arithmetic of its own.
+// It shares the gaps, the inks and the pearls' shape and shine, which have their own tests.
+fn plain_sample(lace: Lace, gaps: Gaps, across: F64, down: F64) -> Sample {
+  circles = lace.mirrors.circles
+  pixel_width = lace.frame.width / F64(lace.size)
+  var x = lace.frame.center.x - lace.frame.width / 2.0 + across * pixel_width
+  var y = lace.frame.center.y + lace.frame.width / 2.0 - down * pixel_width
+  var sequence = List<Size>(), magnification = 1.0
+  while circles.find_where(c => (x - c.center.x).hypot(y - c.center.y) < c.radius) is some(index) {
+    (center, radius) = (circles[index].center, circles[index].radius)
+    stretch = (radius / (x - center.x).hypot(y - center.y)).powi(2)
+    (x, y) = (center.x + stretch * (x - center.x), center.y + stretch * (y - center.y))
+    magnification *= stretch
+    sequence.push(index)
+    if sequence.size > lace.max_reflections { return :trapped }
+  }
+
+  gap = gaps.at(vec2(x, y))
+  var address = copy sequence, facet = List<Size>()
+  while address.last() is some(last) and gap.walls.has(last) {
+    facet.insert(0, last)
+    address.truncate(address.size - 1)
+  }
+
+  depth = pearls.depth(circles, gap.walls, vec2(x, y)) / magnification / pixel_width
+  if gap.is_closed or not address.is_empty() {
+    return :pearl(pearl_color(lace.inks, address, facet), depth)
+  }
+
+  :backdrop(backdrop_color(lace.inks, sequence), depth)
+}
+
+fn plain_pixel(lace: Lace, gaps: Gaps, x: Int, y: Int) -> [u8; 3] {
+  spots = [vec2(0.625, 0.875), vec2(0.875, 0.375), vec2(0.375, 0.125), vec2(0.125, 0.625)]
+  samples = spots.map(spot => plain_sample(lace, gaps, F64(x) + spot.x, F64(y) + spot.y))
+  depths = samples.map(sample => if sample is :pearl(_, depth) { depth } else { 0.0 })
+
+  // The spots are the corners of a square, so its diagonals give the slope in two directions.
+  (diagonal, other) = (spots[0] - spots[2], spots[1] - spots[3])
+  slope = diagonal.scale((depths[0] - depths[2]) / diagonal.length_squared())
+    + other.scale((depths[1] - depths[3]) / other.length_squared())
+  var light = Vec3<F64>.zero()
+  for sample in samples {
+    light += match sample {
+      :backdrop(color, depth) if depth >= 0.3 => color
+      :pearl(color, depth) if depth >= 0.3 => pearls.shine(color, slope)
+      else => ivory
+    }
+  }
+
+  to_bytes(light.scale(0.25))
+}
+
+fn expect_plain(lace: Lace) {
+  gaps = Gaps.between(lace.mirrors)
+  var expected = copy "P6\n{lace.size} {lace.size}\n255\n".bytes
+  for y in 0..Int(lace.size) {
+    for x in 0..Int(lace.size) { expected.extend(plain_pixel(lace, gaps, x, y)) }
+  }
+
+  ppm = lace.ppm()
+  expect ppm.size == expected.size
+  for at, byte in ppm { expect (at, byte) == (at, expected[at]) }
+}
+
+// One mirror, a pair, an open chain, a ring of four, the flower, and a ring around an island.
+fn scenes() -> List<List<Circle>> {
+  [
+    copy flower[1..2],
+    copy flower[1..3],
+    copy flower[1..4],
+    [Circle(0.0, 1.2, 0.7), Circle(0.9, 0.0, 0.8), Circle(0.0, -1.2, 0.7), Circle(-0.9, 0.0, 0.8)],
+    copy flower[..],
+    (copy flower[1..]) + [Circle(0.1, 0.05, 0.2)],
+  ]
+}
+
+test "every pixel matches the plain version, however the rows fall into bands" {
+  frame = Frame { center: vec2(0.013, -0.027), width: 2.3 }
+  expect_plain(Lace { ..lace_of(flower, frame), size: each(1, 64, 65, 129) })
+}
+
+test "every pixel matches the plain version, in any view and at any limit" (seed: u32) {
+  var rng = random.new(seed)
+  circles = rng.choice(scenes()) else panic("there are scenes")
+  center = vec2(2.0 * rng.float() - 1.0, 2.0 * rng.float() - 1.0)
+  frame = Frame { center, width: F64(10).pow(0.6 - 2.5 * rng.float()) }
+  limit = rng.choice([1, 2, 3, 5, 500]) else panic("there are limits")
+  expect_plain(Lace { ..lace_of(circles, frame), size: 1 + rng.below(12), max_reflections: limit })
 }
