@@ -20,6 +20,13 @@ test "the adjusted circles are listed" with scenarios {
   })
 }
 
+test "the tolerance is 0.001 unless another is asked for" with scenarios {
+  (x, is_listed) = each((2.00099, false), (2.00101, true))
+  with_layout("circle a 0 0 1 pinned\ncircle b {x} 0 1 pinned\ntouch a b", () => {
+    expect run_lace("in").stdout.contains("unmet contact: a and b") == is_listed
+  })
+}
+
 test "a contact that's off by more than the tolerance is listed by pair" with scenarios {
   circles = "circle a 0 0 1 pinned\ncircle b 2.25 0 1 pinned\n"
   with_layout(circles + "touch a b", () => {
@@ -168,16 +175,34 @@ test "a picture that can't be saved is reported" with scenarios {
 test "an option that's out of range is refused" with scenarios {
   option = each(
     "--size 0",
+    "--size 1000001",
     "--tolerance 0",
     "--tolerance 1",
     "--max-reflections 0",
+    "--max-reflections 1000001",
     "--zoom 0",
+    "--zoom 9e-10",
+    "--zoom 1.1e9",
     "--center 0 2e12",
   )
   with_layout("circle a 0 0 1", () => {
     expect run_command("in {option}").exit_code == 2 and read_file("circles.svg") is none
   })
 }
+
+test "an option at the end of its range is accepted" with scenarios {
+  option = each(
+    "--size 1",
+    "--max-reflections 1",
+    "--max-reflections 1000000",
+    "--zoom 1e-9",
+    "--center -1e12 1e12",
+  )
+  with_layout("circle a 0 0 1", () => { expect run_lace("in {option}").exit_code == 0 })
+}
+
+const paper_bytes: List<u8> = [0x14, 0x1a, 0x33]
+const ivory_bytes: List<u8> = [0xf6, 0xec, 0xdc]
 
 // Makes a print, and returns the different colors in it.
 fn colors_printed(arguments: Str) -> List<List<u8>> {
@@ -194,6 +219,53 @@ test "the print can look closely at any point" with scenarios {
     inside = colors_printed("in --zoom 2")
     expect paper == [[0x14, 0x1a, 0x33]] and inside.size == 1 and inside != paper
     expect colors_printed("in").size > 1
+  })
+}
+
+test "the center's y runs up the print, and its x across" with scenarios {
+  (center, x, y) =
+    each(("10 20", 1, 1), ("10 18", 1, 0), ("10 22", 1, 2), ("8 20", 2, 1), ("12 22", 0, 2))
+  with_layout("circle a 10 20 1", () => {
+    // The view is 6.6 wide, so each of its 3 by 3 pixels could hold the whole circle.
+    expect run_command("in --size 3 --zoom 0.333333 --center {center}").exit_code == 0
+    ppm = read_file_bytes("lace.ppm") else panic("there's no print")
+    for index, color in ppm.last_items(3 * 3 * 3).chunks(3).list() {
+      expect (color != paper_bytes) == (index == 3 * y + x)
+    }
+  })
+}
+
+// These touch at the origin. On the x axis, the point at 1 / n escapes after n reflections.
+const two_mirrors = "circle a -1 0 1\ncircle b 1 0 1"
+
+fn color_at_reciprocal(n: Int, options: Str = "") -> List<u8> {
+  [color] = colors_printed("in --zoom 1e9 --center {1.0 / F64(n)} 0 {options}")
+    else panic("a close-up has one color")
+  color
+}
+
+test "a pixel is left ivory just when it needs more reflections than the limit" with scenarios {
+  with_layout(two_mirrors, () => {
+    dyed = color_at_reciprocal(3)
+    expect dyed != ivory_bytes and dyed != paper_bytes
+    expect color_at_reciprocal(3, "--max-reflections 3") == dyed
+    expect color_at_reciprocal(3, "--max-reflections 2") == ivory_bytes
+  })
+}
+
+test "the limit is 10,000 reflections unless another is asked for" with scenarios {
+  with_layout(two_mirrors, () => {
+    expect color_at_reciprocal(10_000) != ivory_bytes and color_at_reciprocal(10_001) == ivory_bytes
+    expect color_at_reciprocal(10_001, "--max-reflections 10001") != ivory_bytes
+  })
+}
+
+test "a pixel's color tells which mirrors it passed through, and in what order" with scenarios {
+  palette = [inks.ink_for(0), inks.ink_for(1)]
+  with_layout(two_mirrors, () => {
+    expect color_at_reciprocal(2) == inks.to_bytes(inks.backdrop_color(palette, [1, 0]))
+    expect color_at_reciprocal(3) == inks.to_bytes(inks.backdrop_color(palette, [1, 0, 1]))
+    expect color_at_reciprocal(-3) == inks.to_bytes(inks.backdrop_color(palette, [0, 1, 0]))
   })
 }
 

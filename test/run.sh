@@ -74,6 +74,10 @@ expect_exit 0 "$PROGRAM" honeycomb --size 200
 test "$(grep -c '^circle' out)" -eq 1024
 test "$(wc -l < out)" -eq 1024
 
+# A report that can't be written isn't passed over.
+expect_exit 3 sh -c '"$PROGRAM" original --print unreported.ppm >&-'
+test ! -e unreported.ppm
+
 expect_exit 2 "$PROGRAM" missing
 expect_text err 'no such file or folder'
 
