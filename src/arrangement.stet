@@ -27,6 +27,9 @@ pub fn arrange(layout: Layout, tolerance: Tolerance) -> Arrangement {
     layout.contacts.has(pair) and not pair.touches(result.circles, tolerance)
   }
 
+  // The circles are settled only for contacts that they meet, so an unmet one doesn't pull on them.
+  claim was_settled_for_met_contacts(result.circles, tolerance)
+
   // Every two circles that overlap are listed once, and nothing else is.
   claim is_in_order(result.overlaps)
   claim every second in 0..result.circles.size {
@@ -55,6 +58,7 @@ pub fn arrange(layout: Layout, tolerance: Tolerance) -> Arrangement {
 // that can all be met together, and favors those that were sketched closest to touching.
 fn meet_most_contacts(layout: Layout, tolerance: Tolerance) -> List<Circle> {
   claim keeps_pins(layout.sketches, result)
+  claim was_settled_for_met_contacts(result, tolerance)
 
   sketches = lift_out_wedged(layout.sketches, tolerance)
   var circles = meet_all(sketches, [], tolerance) else settle(sketches, [])
@@ -67,6 +71,8 @@ fn meet_most_contacts(layout: Layout, tolerance: Tolerance) -> List<Circle> {
       .sorted_by(pair => roughness(sketches[pair.first].circle, sketches[pair.second].circle)),
   ]
   while batches.pop() is some(batch) {
+    invariant was_settled_for_met_contacts(circles, tolerance)
+
     wanted = (copy kept) + batch
     if meet_all(sketches, wanted, tolerance) is some(better) {
       circles = better
@@ -79,6 +85,12 @@ fn meet_most_contacts(layout: Layout, tolerance: Tolerance) -> List<Circle> {
   }
 
   circles
+}
+
+spec fn was_settled_for_met_contacts(circles: [Circle], tolerance: Tolerance) -> Bool {
+  any settle(_, wanted, _) returned settled {
+    identical(settled[..], circles) and every pair in wanted { pair.touches(circles, tolerance) }
+  }
 }
 
 // A free circle can be pushed from every side, with no way out. That would spoil every attempt at
@@ -111,6 +123,7 @@ spec fn has_same_pins(before: [Sketch], after: [Sketch]) -> Bool {
 // Returns circles that meet all these contacts without overlapping, if it can find any.
 fn meet_all(sketches: [Sketch], contacts: [Pair], tolerance: Tolerance) -> List<Circle>? {
   claim if result is some(circles) { keeps_pins(sketches, circles) }
+  claim if result is some(circles) { was_settled_for_met_contacts(circles, tolerance) }
 
   for shake in shakes {
     circles = settle(sketches, contacts, shake)

@@ -49,13 +49,15 @@ test "a circle that's wedged among pinned ones gets out, and contacts are still 
     touch far a
     """)
   expect adjusted.unmet.is_empty() and not adjusted.overlaps.any(pair => pair.has(3))
+  wedged = adjusted.circles[3]
+  expect wedged.center.x - wedged.radius > 8.0  // That's the right edge of b and c.
 }
 
 type Small = Int where 0 <= it <= 6
 data Scribble { x: Small, y: Small, size: Small, is_pinned: Bool, touches: [Bool; 5] }
 type Scribbles = List<Scribble> where it.size <= 6
 
-test "whatever is sketched, pins hold and the lists tell the truth" (scribbles: Scribbles) {
+fn layout_of(scribbles: [Scribble]) -> Layout {
   var rough = Layout { sketches: [], contacts: [] }
   for second, scribble in scribbles {
     circle = Circle(F64(scribble.x), F64(scribble.y), 0.5 + F64(scribble.size) / 2.0)
@@ -65,6 +67,11 @@ test "whatever is sketched, pins hold and the lists tell the truth" (scribbles: 
     }
   }
 
+  rough
+}
+
+test "whatever is sketched, pins hold and the lists tell the truth" (scribbles: Scribbles) {
+  rough = layout_of(scribbles)
   adjusted = arrange(rough, tolerance)
   for second, b in adjusted.circles {
     expect b.radius > 0.0 and b.radius.is_finite() and b.center.is_finite()
@@ -82,6 +89,33 @@ test "whatever is sketched, pins hold and the lists tell the truth" (scribbles: 
       }
     }
   }
+}
+
+// Returns true if these circles are what comes of leaving out `count` of the layout's contacts.
+fn comes_without(rough: Layout, count: Int, circles: [Circle]) -> Bool {
+  if count == 0 { return arrange(rough, tolerance).circles == circles }
+  rough.contacts.any(left_out => {
+    contacts = rough.contacts.filter(pair => pair != left_out)
+    comes_without(Layout { ..rough, contacts }, count - 1, circles)
+  })
+}
+
+test "whatever is sketched, the unmet contacts leave no trace" (scribbles: Scribbles) {
+  var rough = layout_of(scribbles)
+  adjusted = arrange(rough, tolerance)
+  rough.contacts.retain(pair => not adjusted.unmet.has(pair))
+
+  // A few more may have been given up, and not be listed, as the next test shows.
+  counts = List.filled_by(rough.contacts.size + 1, count => count)
+  expect counts.any(count => comes_without(rough, count, adjusted.circles))
+}
+
+test "a contact that's given up isn't listed if its circles come to touch anyway" {
+  heap = ["a", "b", "c", "d", "e", "f"].map(name => "circle {name} 0 0 0.5\n").join("")
+  kept = heap + "touch c a b\ntouch d a b c\n"
+  adjusted = arranged(kept + "touch e b c\ntouch f a b")
+  expect adjusted.unmet == [Pair { first: 1, second: 5 }]
+  expect adjusted.circles == arranged(kept + "touch e c\ntouch f a").circles
 }
 
 const gasket: Str = embed "../examples/gasket.lace"

@@ -35,6 +35,11 @@ test "a mistake is reported with its line" {
     ("circle d 1 2 -3", Problem.bad_radius("-3")),
     ("circle d 1 2 2e12", Problem.bad_radius("2e12")),
     ("circle d 1 -1e12 1e-9", Problem.too_remote),
+    ("circle d 1000000000001 0 1e12", Problem.bad_coordinate("1000000000001")),
+    ("circle d 0 0 1000000000001", Problem.bad_radius("1000000000001")),
+    ("circle d 0 0 0.99e-12", Problem.bad_radius("0.99e-12")),
+    ("circle d 0 0 nan", Problem.bad_radius("nan")),
+    ("circle d 1000000001 0 1", Problem.too_remote),
     ("circle d 1 2 3 pined", Problem.unexpected_word("pined")),
     ("circle a 1 2 3", Problem.repeated_name("a")),
     ("touch a d", Problem.unknown_circle("d")),
@@ -56,4 +61,42 @@ test "a damaged layout is refused, or else makes sense" (position: u8, new_byte:
   layout = parse(bytes.utf8_lossy()) catch _ { return }
   expect layout.sketches.all(sketch => sketch.circle.radius > 0.0)
   expect layout.contacts.all(pair => pair.first < pair.second < layout.sketches.size)
+}
+
+type Position = Int where 0 <= it <= 4
+type Statement = touch(List<Position>) | ring(List<Position>)
+
+test "the contacts that are read are just those that were written" (statements: List<Statement>) {
+  // Names that differ only slightly, or that are keywords, still name their own circles.
+  names = ["a", "A", "aa", "pinned", "ring"]
+  var text = names.map(name => "circle {name} 0 0 1\n").join(""), asked = Set<(Int, Int)>()
+  for statement in statements {
+    (keyword, wanted, fewest) = match statement {
+      :touch(positions) => ("touch", positions, 2)
+      :ring(positions) => ("ring", positions, 3)
+    }
+
+    // A statement that's too short, or has a circle touch itself, is a mistake.
+    positions = Set.of(wanted).keys()
+    if positions.size < fewest { continue }
+    text += "{keyword} {positions.map(position => "{names[position]}").join(" ")}\n"
+    for index in 1..positions.size {
+      asked.add((positions[if statement is :ring(_) { index - 1 } else { 0 }], positions[index]))
+    }
+
+    if statement is :ring(_) { asked.add((positions[positions.size - 1], positions[0])) }
+  }
+
+  contacts = parse(text).contacts
+  for first in 0..names.size {
+    for second in 0..names.size {
+      is_asked = first < second and (asked.has((first, second)) or asked.has((second, first)))
+      expect contacts.count(pair => pair == Pair { first, second }) == if is_asked { 1 } else { 0 }
+    }
+  }
+}
+
+test "numbers are accepted right up to their limits" {
+  (x, y, radius) = each((1e12, -1e12, 1e12), (0.0, 0.0, 1e-12), (-1e9, 1e9, 1.0))
+  expect parse("circle a {x} {y} {radius}").sketches[0].circle == Circle(x, y, radius)
 }
