@@ -82,10 +82,6 @@ pub fn pairs_where(circles: [Circle], is_wanted: fn(Circle, Circle) -> Bool) -> 
 
     for second in first + 1..circles.size {
       invariant is_in_order(pairs) and every pair in pairs { pair.second < circles.size }
-      invariant every pair in pairs {
-        pair.first < first or (pair.first == first and pair.second < second)
-      }
-
       invariant every j in 0..circles.size {
         every i in 0..j {
           if (i < first or (i == first and j < second)) and is_wanted(circles[i], circles[j]) {

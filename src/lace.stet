@@ -142,6 +142,8 @@ fn depth_slope(samples: [Sample; 4]) -> Point {
   slope
 }
 
+// The rest says what the print should hold. It works out each pixel from its position alone, with
+// no list that's shared between samples.
 spec fn Lace.is_row(self, gaps: Gaps, row: [u8], y: Int) -> Bool {
   row.size == 3 * @size and every x in 0..Int(@size) { @has_own_color(gaps, row, x, y) }
 }
