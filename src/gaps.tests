@@ -36,3 +36,10 @@ test "a ring inside another ring's gap has a gap of its own" {
   expect walls_at(circles, 0.3, 0.0) == [0, 1, 2, 3, 4, 5, 6, 7]
   expect walls_at(circles, 3.0, 0.0) == [0, 1, 2, 3]
 }
+
+test "mirrors close off a gap if they touch within the tolerance" {
+  (tolerance, is_closed) = each((0.001, false), (0.2, true))
+  loose = square.map(circle => Circle { ..circle, radius: 0.95 })
+  gaps = Gaps.between(Mirrors.of(loose, tolerance) else panic("they overlap"))
+  expect gaps.at(vec2(0.0, 0.0)).is_closed == is_closed
+}

@@ -18,6 +18,11 @@ test "a circle inside another overlaps it, even if their rims meet" {
   expect unit.overlaps(inner, 0.001) and not unit.touches(inner, 0.001)
 }
 
+test "a circle that's nowhere overlaps the others, so it can't reach a print" {
+  lost = Circle(F64.infinity() - F64.infinity(), 0.0, 1.0)
+  expect unit.overlaps(lost, 0.001) and lost.overlaps(unit, 0.001) and not unit.touches(lost, 0.001)
+}
+
 test "a point halfway to the rim is reflected to twice the radius" {
   mirror = Circle(1.0, 2.0, 4.0)
   expect mirror.reflect(vec2(3.0, 2.0)) == vec2(9.0, 2.0)

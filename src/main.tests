@@ -222,6 +222,19 @@ test "the print can look closely at any point" with scenarios {
   })
 }
 
+test "the print is framed around the lace, and not around its mirrors" with scenarios {
+  // These mirrors span 4 units, and their lace is one pearl that spans 2.
+  with_layout("circle a 1 1 1\ncircle b -1 1 1\ncircle c -1 -1 1\ncircle d 1 -1 1", () => {
+    expect run_command("in --size 22").exit_code == 0
+    ppm = read_file_bytes("lace.ppm") else panic("there's no print")
+    reds = ppm.last_items(22 * 22 * 3).chunks(3).map(color => color[0])
+    diagonal = List.filled_by(11, step => reds[step * 22 + step])
+
+    // The rim crosses the diagonal at 11 - 10 / √2, which is nearly four pixels from the corner.
+    expect diagonal[..3].all(red => red < 100) and diagonal[4..].all(red => red > 150)
+  })
+}
+
 test "the center's y runs up the print, and its x across" with scenarios {
   (center, x, y) =
     each(("10 20", 1, 1), ("10 18", 1, 0), ("10 22", 1, 2), ("8 20", 2, 1), ("12 22", 0, 2))
