@@ -6,23 +6,29 @@
   means the same in any units, and shrinking a circle to a speck can't pass for a contact.
 - Should a contact that couldn't be achieved stop the print? Here only an overlap does.
 - May one circle enclose the others, as a frame? Here a circle inside another overlaps it.
+- Should deleting an unmet contact from the layout always leave the circles as they were? Here it
+  nearly always does. But the search tries contacts in batches, so it can then keep a different set
+  of the others, and now and then a smaller one.
 
 ## Rules that must always hold
 1. A circle that I pinned keeps exactly its center and its size.
 2. Every pair that I asked to touch either touches or is listed, and no pair that touches is listed.
-3. No print is made while two circles overlap by more than the tolerance.
+3. No print is made while two circles overlap by more than the tolerance. Every such pair is listed,
+   and a print that's refused for an overlap always comes with one.
 4. No pixel is reflected through the same circle twice in a row.
 5. A pixel is only reflected through a circle that contains it, and goes on until it escapes or
-   reaches the limit on reflections.
-6. My layout file is never overwritten.
+   reaches the limit on reflections. Its color comes from its own reflections.
+6. My layout file is never overwritten, even through a link.
 
 ## Other rules
 - Free circles that overlap are pushed apart, even if they weren't asked to touch. One that's wedged
   with no way out starts again to the right of all the others.
 - When contacts conflict, those sketched closest to touching win. One that's given up has no effect
-  on the circles.
+  on the circles: they come out as if only the others that were kept had been asked for. It isn't
+  listed if its circles come to touch anyway.
 - A free circle grows or shrinks as much as its contacts need, with no limit.
 - An overlap still saves the diagram, and leaves any earlier print as it was.
+- The print and the diagram can't be the same file.
 - A pair that was asked to touch and overlaps instead is listed both as unmet and as an overlap.
 - Inks go to the circles in the layout's order, and repeat after seven.
 - The same layout and options always give the same pictures.

@@ -55,18 +55,41 @@ print, 2 for a mistake in the layout or the options, and 3 if something couldn't
 
 ## What's proved
 
-- Adjusting leaves a pinned circle's center and size exactly as they were.
-- The list of unmet contacts holds just the requested pairs that don't touch within the tolerance.
-- A print is saved only of the adjusted circles, and only if no two overlap beyond the tolerance.
-  That's checked on every run, and it's proved that the check covers every pair and can't be skipped.
-- No point is reflected through the same circle twice in a row.
-- A point is reflected only through a circle that contains it, and goes on until no other circle
-  does or it reaches the limit.
+Each point ends with where its proof stops.
+
+- **Your layout and options are the ones that are used.** The file that you name is read, and is
+  adjusted once, to the tolerance that you asked for. The report, the diagram and the print are all
+  made from that one result. Understanding the layout's text and the command line is only tested.
+- **A pinned circle keeps exactly its center and its size** in that result. Writing its numbers and
+  drawing it are only tested.
+- **The report lists just the requested pairs that don't touch, and just the pairs that overlap.**
+  It has a line for each of those and for each circle, and a run puts nothing else on standard output.
+  The circles were settled only for contacts that they meet. The distance between two circles, what
+  counts as touching, and the names and numbers in a line are only tested.
+- **An overlap stops the print just when one is listed.** A print is saved only if no two circles
+  overlap beyond the tolerance. That's checked on every run, and it's proved that the check covers
+  every pair, can't be skipped and agrees with the report. So exit code 1 always comes with a listed
+  pair, and 0 with none and with both pictures saved. Circles that count as touching never stop it.
+- **No point is reflected through the same circle twice in a row.** It's reflected only through a
+  circle that contains it, and goes on until no other circle does or it reaches your limit. The
+  formulas for containing and reflecting are only tested.
+- **Each pixel is colored by its own reflections.** It's a blend of four points, each of which is
+  shaded by its own sequence and no other's. Every row is written once and in order, at the size that
+  you asked for. Which part of the plane is shown, which color a sequence gets, the blending and the
+  PPM's header are only tested.
+- **No picture is saved over your layout, nor the print over the diagram.** That's checked on every
+  run, by asking the system whether two paths lead to one file. It's proved that no save can skip the
+  check, and that nothing else changes a file. That the check sees through links is only tested, and
+  it can't cover a link that another program changes during the run.
+
+The proofs don't show that a run ends without a panic.
 
 ## What's only tested
 
-- The formulas for touching, overlapping, containing and reflecting, which the proofs take as given.
-- That contacts get met. The search starts from your sketch, so it can miss an arrangement that's
-  far from it, and then lists the contacts that it gave up.
-- Reading the layout, writing the report with its list of overlaps, and drawing both pictures.
-- That neither picture overwrites the layout or the other picture, which is checked on every run.
+- All that's named as such above.
+- That contacts get met, and that free circles are pushed apart. The search starts from your sketch,
+  so it can miss an arrangement that's far from it, and then lists the contacts that it gave up.
+- The print's look. Whole prints are compared, byte for byte, with a plain version in many views and
+  at several limits. The gaps, the inks and the pearls' shape and shine, which that version shares,
+  have tests of their own. So do `--center`, `--zoom`, and the ivory of a pixel that's given up.
+- The diagram's marks, the pictures' file names, and which failures exit with 2 and which with 3.

@@ -33,8 +33,9 @@ pub fn Circle.touches(self, other: Circle, tolerance: Tolerance) -> Bool {
 
 // The test is negated so that a clearance that isn't a number counts as an overlap.
 pub fn Circle.overlaps(self, other: Circle, tolerance: Tolerance) -> Bool {
-  // Two circles that count as touching never stop the print.
+  // Two circles that count as touching never stop the print, and any others that cross always do.
   claim not (result and @touches(other, tolerance))
+  claim result or @touches(other, tolerance) or @clearance(other) > 0.0
 
   not (@clearance(other) >= -@allowance(other, tolerance))
 }

@@ -78,10 +78,13 @@ fn refuse_same_file(one: Path, other: Path, roles: Str) {
 }
 
 fn save_diagram(path: Path, svg: Str) {
+  claim if succeeds { io.save returned _ }
+
   io.save(path, svg) catch e { fail write_failed(e) }
 }
 
 fn save_print(path: Path, print: Lace) {
+  // The print that's given is the one that's written, once and to the end.
   claim before Lace.write_ppm(written, _) { identical(written, print) }
   claim if succeeds {
     io.save_with returned _ and Lace.write_ppm.calls.size == 1 and Lace.write_ppm returned _
@@ -135,6 +138,7 @@ fn run(options: Options) {
       and not adjusted.overlaps.is_empty()
   }
 
+  // A run that succeeds has left nothing out.
   claim if succeeds {
     save_diagram returned _ and io.write_stdout returned _ and save_print returned _
   }
@@ -178,7 +182,7 @@ fn run(options: Options) {
 }
 
 fn main() -> u8 {
-  claim run.calls.size <= 1
+  claim cli.read<Options> called and run.calls.size <= 1
   claim before run(options) {
     last cli.read<Options> returned asked and identical(options, asked)
   }
