@@ -130,3 +130,13 @@ test "the examples meet all their contacts, close to where they were sketched" {
     expect sketch.circle.contains(adjusted.circles[index].center)
   }
 }
+
+test "a bead between a small circle and a huge one doesn't keep them from touching" {
+  adjusted = arranged("""
+    circle small 0 0 1 pinned
+    circle bead 1.0076 0 0.0076
+    circle huge 495.146 80.262 500.609
+    ring small bead huge
+    """)
+  expect adjusted.unmet.is_empty() and adjusted.overlaps.is_empty()
+}
