@@ -1,4 +1,6 @@
+import random
 import ./layout { parse }
+import ./packings { Packing }
 
 const tolerance: Tolerance = 0.001
 
@@ -138,5 +140,14 @@ test "a bead between a small circle and a huge one doesn't keep them from touchi
     circle huge 495.146 80.262 500.609
     ring small bead huge
     """)
+  expect adjusted.unmet.is_empty() and adjusted.overlaps.is_empty()
+}
+
+test "a close sketch of circles that can touch meets every contact, whatever their sizes" (
+  seed: u32,
+) {
+  var rng = random.new(seed)
+  packing = Packing.draw(edit rng, largest: F64(10).powi(rng.below(7)))
+  adjusted = arrange(packing.sketched(edit rng), tolerance)
   expect adjusted.unmet.is_empty() and adjusted.overlaps.is_empty()
 }

@@ -1,0 +1,55 @@
+// Random clusters of circles that really do touch, for other modules' tests.
+import random
+import ./geometry { Circle, Pair }
+import ./layout { Layout, Sketch }
+
+pub data Packing { circles: List<Circle>, contacts: List<Pair> }
+
+// Returns three to eight circles, with radii from 1 to `largest`. Each after the second rests on
+// two earlier ones that touch.
+pub fn Packing.draw(edit rng: random.Rng, largest: F64) -> Packing {
+  (left, right) = (largest.pow(rng.float()), largest.pow(rng.float()))
+  var circles: List<Circle> = [Circle(-left, 0.0, left), Circle(right, 0.0, right)]
+  var contacts: List<Pair> = [Pair { first: 0, second: 1 }]
+  count = 3 + rng.below(6)
+  while circles.size < count {
+    Pair { first, second } = rng.choice(contacts) else panic("there are contacts")
+    side = if rng.below(2) == 0 { 1.0 } else { -1.0 }
+    circle = resting_on(circles[first], circles[second], largest.pow(rng.float()), side)
+    if circles.any(other => other.overlaps(circle, 1e-6)) { continue }
+    for earlier in [first, second] { contacts.push(Pair { first: earlier, second: circles.size }) }
+    circles.push(circle)
+  }
+
+  Packing { circles, contacts }
+}
+
+fn resting_on(one: Circle, other: Circle, radius: F64, side: F64) -> Circle {
+  base = one.radius + other.radius
+  (near, far) = ((one.radius + radius) / base, (other.radius + radius) / base)
+  along = (near * near - far * far + 1.0) / 2.0
+  across =
+    side * 2.0 * (one.radius * other.radius * radius * (base + radius)).sqrt() / (base * base)
+  step = other.center - one.center
+  Circle { center: one.center + step.scale(along) + step.perpendicular().scale(across), radius }
+}
+
+// Pins some circles as they are. The others' numbers are each off by up to a third of the smallest
+// radius among that circle and those it touches.
+pub fn Packing.sketched(self, edit rng: random.Rng) -> Layout {
+  var sketches = List<Sketch>()
+  for index, exact in @circles {
+    smallest = @contacts
+        .filter(pair => pair.has(index))
+        .map(pair => min(@circles[pair.first].radius, @circles[pair.second].radius))
+        .min()
+      else panic("every circle touches another")
+    is_pinned = rng.below(3) == 0
+    reach = if is_pinned { 0.0 } else { smallest / 3.0 }
+    slips = List.filled_by(3, _ => reach * (2.0 * rng.float() - 1.0))
+    circle = Circle(exact.center.x + slips[0], exact.center.y + slips[1], exact.radius + slips[2])
+    sketches.push(Sketch { name: "c{index}", circle, is_pinned })
+  }
+
+  Layout { sketches, contacts: @contacts }
+}
