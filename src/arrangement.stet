@@ -2,11 +2,7 @@
 import ./geometry { Circle, Pair, Tolerance, is_in_order, pairs_where }
 import ./layout { Layout, Sketch }
 import ./mirrors { are_apart }
-import ./settling { keeps_pins, settle }
-
-// The sketch is tried as it stands, and then shaken, since circles that are placed symmetrically,
-// as in a straight line, can balance with no way to tip.
-const shakes = [0.0, 0.5]
+import ./settling { approaches, keeps_pins, settle }
 
 pub data Arrangement {
   circles: List<Circle>,  // These are in the same order as the layout's sketches.
@@ -125,8 +121,8 @@ fn meet_all(sketches: [Sketch], contacts: [Pair], tolerance: Tolerance) -> List<
   claim if result is some(circles) { keeps_pins(sketches, circles) }
   claim if result is some(circles) { was_settled_for_met_contacts(circles, tolerance) }
 
-  for shake in shakes {
-    circles = settle(sketches, contacts, shake)
+  for approach in approaches(sketches) {
+    circles = settle(sketches, contacts, approach)
     if contacts.all(pair => pair.touches(circles, tolerance))
         and not overlapping_pairs(circles, tolerance).any(pair => is_adjustable(sketches, pair)) {
       return circles

@@ -5,14 +5,13 @@ import ./layout { Layout, Sketch }
 
 pub data Packing { circles: List<Circle>, contacts: List<Pair> }
 
-// Returns three to eight circles, with radii from 1 to `largest`. Each after the second rests on
+// Returns up to twelve circles, with radii from 1 to `largest`. Each after the second rests on
 // two earlier ones that touch.
 pub fn Packing.draw(edit rng: random.Rng, largest: F64) -> Packing {
   (left, right) = (largest.pow(rng.float()), largest.pow(rng.float()))
   var circles: List<Circle> = [Circle(-left, 0.0, left), Circle(right, 0.0, right)]
   var contacts: List<Pair> = [Pair { first: 0, second: 1 }]
-  count = 3 + rng.below(6)
-  while circles.size < count {
+  for _ in 0..1 + rng.below(10) {
     Pair { first, second } = rng.choice(contacts) else panic("there are contacts")
     side = if rng.below(2) == 0 { 1.0 } else { -1.0 }
     circle = resting_on(circles[first], circles[second], largest.pow(rng.float()), side)

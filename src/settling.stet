@@ -22,6 +22,30 @@ const stalled = 0.9999
 // Each circle has three unknowns: its shift in x, its shift in y and its growth.
 const unknowns_per_circle = 3
 
+// A way to search. Each free circle starts by being disturbed by up to `shake` radii, the same way
+// on every run. No change is measured in a length of more than `max_stride` smallest radii.
+pub data Approach { shake: F64 = 0.0, max_stride: F64 = F64.infinity() }
+
+// Returns the approaches that are worth trying on these circles, best first.
+pub fn approaches(sketches: [Sketch]) -> List<Approach> {
+  // Circles that are placed symmetrically, as in a straight line, can balance with no way to tip.
+  var worth_trying: List<Approach> = [Approach {}, Approach { shake: 0.5 }]
+
+  // A step that's slight for a huge circle sweeps right over a tiny one beside it, and the search
+  // then only crawls.
+  for max_stride in [10.0, 100.0, 1000.0] {
+    gentle = Approach { max_stride }
+    limit = gentle.stride_limit(sketches)
+    if sketches.any(sketch => free_radius(sketch) > limit) { worth_trying.push(gentle) }
+  }
+
+  worth_trying
+}
+
+fn Approach.stride_limit(self, sketches: [Sketch]) -> F64 {
+  sketches.map(sketch => @max_stride * sketch.circle.radius).min() else F64.infinity()
+}
+
 pub spec fn keeps_pins(sketches: [Sketch], circles: [Circle]) -> Bool {
   circles.size == sketches.size and every i in 0..sketches.size {
     if sketches[i].is_pinned { identical(circles[i], sketches[i].circle) }
@@ -29,18 +53,26 @@ pub spec fn keeps_pins(sketches: [Sketch], circles: [Circle]) -> Bool {
 }
 
 // Returns the best arrangement that it finds. The caller has to check whether that's good enough.
-// Each free circle starts by being disturbed by up to `shake` radii, the same way on every run.
-pub fn settle(sketches: [Sketch], contacts: [Pair], shake: F64 = 0.0) -> List<Circle> {
+pub fn settle(
+  sketches: [Sketch],
+  contacts: [Pair],
+  approach: Approach = Approach {},
+) -> List<Circle> {
   claim keeps_pins(sketches, result)
 
-  goal = Goal { sketches, contacts: Set.of(contacts) }
-  var circles = shaken(sketches, shake), damping = 1.0
+  goal = Goal {
+    sketches,
+    contacts: Set.of(contacts),
+    stride_limit: approach.stride_limit(sketches),
+  }
+
+  var circles = goal.shaken(approach.shake), damping = 1.0
   var equations = goal.equations(circles)
   for _ in 0..max_steps {
     strain = total_strain(equations)
     if strain <= negligible_strain or damping > max_damping { break }
     changes = least_squares.solve(equations, unknowns_per_circle * circles.size, damping)
-    trial = apply_changes(sketches, circles, changes)
+    trial = goal.apply_changes(circles, changes)
     trial_equations = goal.equations(trial)
     trial_strain = total_strain(trial_equations)
     if trial_strain < strain {
@@ -56,16 +88,16 @@ pub fn settle(sketches: [Sketch], contacts: [Pair], shake: F64 = 0.0) -> List<Ci
   circles
 }
 
-fn shaken(sketches: [Sketch], shake: F64) -> List<Circle> {
-  claim keeps_pins(sketches, result)
+type Goal { sketches: [Sketch], contacts: Set<Pair>, stride_limit: F64 }
+
+fn Goal.shaken(self, shake: F64) -> List<Circle> {
+  claim keeps_pins(@sketches, result)
 
   var rng = random.new(1)
   changes =
-    List.filled_by(unknowns_per_circle * sketches.size, _ => shake * (2.0 * rng.float() - 1.0))
-  apply_changes(sketches, sketches.map(sketch => sketch.circle), changes)
+    List.filled_by(unknowns_per_circle * @sketches.size, _ => shake * (2.0 * rng.float() - 1.0))
+  @apply_changes(@sketches.map(sketch => sketch.circle), changes)
 }
-
-type Goal { sketches: [Sketch], contacts: Set<Pair> }
 
 // Returns an equation for each contact, and for each other pair that has to be pushed apart.
 fn Goal.equations(self, circles: [Circle]) -> List<Equation> {
@@ -77,7 +109,7 @@ fn Goal.equations(self, circles: [Circle]) -> List<Equation> {
 // Returns the equation that closes a pair's clearance, or none if neither circle can change.
 fn Goal.equation(self, circles: [Circle], pair: Pair) -> Equation? {
   // Dividing by the sketched sizes makes small circles count as much as large ones.
-  scale = free_radius(@sketches[pair.first]).hypot(free_radius(@sketches[pair.second]))
+  scale = @first_stride(pair.first).hypot(@first_stride(pair.second))
   if scale == 0.0 { return none }
 
   // Circles with the same center can part in any direction.
@@ -89,6 +121,8 @@ fn Goal.equation(self, circles: [Circle], pair: Pair) -> Equation? {
   Equation { terms, target: -first.clearance(second) / scale }
 }
 
+fn Goal.first_stride(self, index: Size) -> F64 { min(free_radius(@sketches[index]), @stride_limit) }
+
 fn free_radius(sketch: Sketch) -> F64 {
   if sketch.is_pinned { 0.0 } else { sketch.circle.radius }
 }
@@ -97,10 +131,10 @@ fn free_radius(sketch: Sketch) -> F64 {
 fn Goal.terms(self, index: Size, circle: Circle, other: Circle, away: Point) -> List<Term> {
   if @sketches[index].is_pinned { return [] }
   at = unknowns_per_circle * index
-  shift = away.scale(stride(@sketches[index], circle))
+  shift = away.scale(@shift_stride(index, circle))
 
   // No amount of shrinking frees a circle whose center is buried, so it has to move out first.
-  growth = if other.contains(circle.center) { 0.0 } else { -circle.radius }
+  growth = if other.contains(circle.center) { 0.0 } else { -@growth_stride(circle) }
   [
     Term { unknown: at, coefficient: shift.x },
     Term { unknown: at + 1, coefficient: shift.y },
@@ -110,20 +144,25 @@ fn Goal.terms(self, index: Size, circle: Circle, other: Circle, away: Point) -> 
 
 // Returns the length that a circle's shift is measured in. If that shrank along with the circle,
 // one that's being squeezed could dwindle to nothing before it got clear.
-fn stride(sketch: Sketch, circle: Circle) -> F64 { max(sketch.circle.radius, circle.radius) }
+fn Goal.shift_stride(self, index: Size, circle: Circle) -> F64 {
+  min(max(@sketches[index].circle.radius, circle.radius), @stride_limit)
+}
+
+fn Goal.growth_stride(self, circle: Circle) -> F64 { min(circle.radius, @stride_limit) }
 
 fn total_strain(equations: [Equation]) -> F64 {
   equations.sum(equation => equation.target * equation.target)
 }
 
-fn apply_changes(sketches: [Sketch], circles: [Circle], changes: [F64]) -> List<Circle> {
-  claim if keeps_pins(sketches, circles) { keeps_pins(sketches, result) }
+fn Goal.apply_changes(self, circles: [Circle], changes: [F64]) -> List<Circle> {
+  claim if keeps_pins(@sketches, circles) { keeps_pins(@sketches, result) }
 
   List.filled_by(circles.size, index => {
-    if sketches[index].is_pinned { return circles[index] }
+    circle = circles[index]
+    if @sketches[index].is_pinned { return circle }
     at = unknowns_per_circle * index
-    shift = vec2(changes[at], changes[at + 1]).scale(stride(sketches[index], circles[index]))
-    changed(circles[index], shift, changes[at + 2])
+    shift = vec2(changes[at], changes[at + 1]).scale(@shift_stride(index, circle))
+    changed(circle, shift, changes[at + 2] * (@growth_stride(circle) / circle.radius))
   })
 }
 
