@@ -43,3 +43,13 @@ test "mirrors close off a gap if they touch within the tolerance" {
   gaps = Gaps.between(Mirrors.of(loose, tolerance) else panic("they overlap"))
   expect gaps.at(vec2(0.0, 0.0)).is_closed == is_closed
 }
+
+test "beads between two huge mirrors keep their own gaps, though those are within the tolerance" {
+  circles = [
+    Circle(-1000.4, 0.0, 1000.0),
+    Circle(1000.4, 0.0, 1000.0),
+    Circle(0.0, 0.4, 0.4),
+    Circle(0.0, -0.4, 0.4),
+  ]
+  expect walls_at(circles, -0.3, 0.01) == [0, 2, 3] and walls_at(circles, 0.3, 0.01) == [1, 2, 3]
+}
