@@ -3,8 +3,12 @@
 // Joining the centers of touching mirrors draws a graph in the plane. Each of its faces holds one
 // gap, and the mirrors at the face's corners are that gap's walls.
 import math { pi, tau }
-import ./geometry { Circle, Point, pairs_where }
+import ./geometry { Circle, Pair, Point, pairs_where }
 import ./mirrors { Mirrors }
+
+// Powers that differ by less than this share are equal, so that rounding can't keep both of a
+// square's diagonals.
+const tie = 0.001
 
 // The walls include those of any islands in the gap. Only the space around everything isn't closed.
 pub data Gap { walls: [Size], is_closed: Bool }
@@ -76,6 +80,7 @@ fn counterclockwise_neighbors(mirrors: Mirrors) -> List<List<Size>> {
   circles = mirrors.circles
   var neighbors = List.filled(circles.size, List<Size>())
   for pair in pairs_where(circles, (one, other) => one.touches(other, mirrors.tolerance)) {
+    if is_parted(circles, pair) { continue }
     neighbors[pair.first].push(pair.second)
     neighbors[pair.second].push(pair.first)
   }
@@ -85,6 +90,26 @@ fn counterclockwise_neighbors(mirrors: Mirrors) -> List<List<Size>> {
   }
 
   neighbors
+}
+
+// Two mirrors can be within the tolerance and still have another in the slit between them. The line
+// that joined them could then cross others, and the graph would have no faces. So they're joined
+// only if no other mirror is as near the slit as they are, which makes this a Gabriel graph.
+fn is_parted(circles: [Circle], pair: Pair) -> Bool {
+  (one, other) = (circles[pair.first], circles[pair.second])
+  lead = (one.radius.powi(2) - other.radius.powi(2)) / (other.center - one.center).length_squared()
+  slit = one.center.mix(other.center, (1.0 + lead) / 2.0)
+  own = power(one, slit)
+  for index, circle in circles {
+    if not pair.has(index) and power(circle, slit) <= own + tie * own.abs() { return true }
+  }
+
+  false
+}
+
+// Measures how near a point is, by the squared length of its tangent to the circle.
+fn power(circle: Circle, point: Point) -> F64 {
+  (point - circle.center).length_squared() - circle.radius.powi(2)
 }
 
 // Returns each face's corners in order, with the face on their left.

@@ -83,3 +83,14 @@ test "no tolerance changes a gap that three mirrors close off exactly" (seed: u3
     if exact.at(middle).walls.sorted() == walls { expect loose.at(middle).walls.sorted() == walls }
   }
 }
+
+test "a square has one gap, even if its opposite corners are within the tolerance" {
+  turn = F64(each(0..20))
+  circles = square.map(circle => Circle {
+    ..circle,
+    center: circle.center.rotate(vec2(turn.cos(), turn.sin())),
+  })
+
+  gaps = Gaps.between(Mirrors.of(circles, 0.9) else panic("they overlap"))
+  expect gaps.closed.size == 1 and gaps.at(vec2(0.1, 0.2)).walls.sorted() == [0, 1, 2, 3]
+}
