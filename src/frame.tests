@@ -1,15 +1,7 @@
+import random
+import ./packings { Packing, pearl_between }
+
 fn Frame.shows(self, point: Point) -> Bool { (point - @center).max_abs_component() < @width / 2.0 }
-
-// Three mirrors that touch make a round pearl, whose rim passes through their contacts.
-fn pearl_between(a: Circle, b: Circle, c: Circle) -> Circle {
-  total = a.radius + b.radius + c.radius
-  var center = vec2(0.0, 0.0)
-  for circle in [a, b, c] {
-    center += circle.center.scale((total - circle.radius) / (2.0 * total))
-  }
-
-  Circle { center, radius: (a.radius * b.radius * c.radius / total).sqrt() }
-}
 
 test "the pearls inside a large mirror aren't cut off" {
   mirrors = [
@@ -28,4 +20,31 @@ test "the pearls inside a large mirror aren't cut off" {
     point = mirrors[index].reflect(point)
     expect frame.shows(point)
   }
+}
+
+test "every pearl is in view, and so are its reflections" (seed: u32) {
+  var rng = random.new(seed)
+  packing = Packing.draw(edit rng, largest: F64(10).powi(rng.below(5)))
+  mirrors = packing.circles
+  frame = Frame.around_lace(mirrors)
+  for [a, b, c] in packing.trios() {
+    pearl = pearl_between(mirrors[a], mirrors[b], mirrors[c])
+    for direction in compass {
+      var point = pearl.center + direction.scale(pearl.radius)
+      for _ in 0..20 {
+        expect frame.shows(point)
+        mirror = rng.choice(mirrors) else panic("there are mirrors")
+        if not mirror.contains(point) { point = mirror.reflect(point) }
+      }
+    }
+  }
+}
+
+test "the one pearl of three mirrors fills the view, whatever their sizes" (seed: u32) {
+  var rng = random.new(seed)
+  [a, b, c, ..] = Packing.draw(edit rng, largest: F64(10).powi(rng.below(5))).circles
+    else panic("a third circle always fits")
+  (frame, pearl) = (Frame.around_lace([a, b, c]), pearl_between(a, b, c))
+  expect (frame.center - pearl.center).length() < 0.02 * pearl.radius
+  expect (frame.width / pearl.radius).is_near(2.2, 0.04)
 }

@@ -1,6 +1,6 @@
 import random
 import vectors { vec2 }
-import ./packings { Packing }
+import ./packings { Packing, pearl_between }
 
 const square: List<Circle> = [
   Circle(1.0, 1.0, 1.0),
@@ -56,27 +56,15 @@ test "beads between two huge mirrors keep their own gaps, though those are withi
   expect walls_at(circles, -0.3, 0.01) == [0, 2, 3] and walls_at(circles, 0.3, 0.01) == [1, 2, 3]
 }
 
-// Returns the center of the circle through the contacts of three touching mirrors.
-fn middle_of(a: Circle, b: Circle, c: Circle) -> Point {
-  total = a.radius + b.radius + c.radius
-  var middle = vec2(0.0, 0.0)
-  for circle in [a, b, c] {
-    middle += circle.center.scale((total - circle.radius) / (2.0 * total))
-  }
-
-  middle
-}
-
 test "no tolerance changes a gap that three mirrors close off exactly" (seed: u32) {
   var rng = random.new(seed)
   packing = Packing.draw(edit rng, largest: F64(10).powi(rng.below(4)))
-  (circles, contacts) = (packing.circles, packing.contacts)
+  circles = packing.circles
   exact = Gaps.between(Mirrors.of(circles, 1e-6) else panic("they overlap"))
   tolerance = geometry.Tolerance.of(0.001 + 0.998 * rng.float()) else panic("it's below 1")
   loose = Gaps.between(Mirrors.of(circles, tolerance) else panic("they overlap"))
-  for at in 1..contacts.size by 2 {
-    walls = [contacts[at].first, contacts[at + 1].first, contacts[at].second].sorted()
-    middle = middle_of(circles[walls[0]], circles[walls[1]], circles[walls[2]])
+  for walls in packing.trios() {
+    middle = pearl_between(circles[walls[0]], circles[walls[1]], circles[walls[2]]).center
     expect exact.at(middle).is_closed and loose.at(middle).is_closed
 
     // A later circle may have landed in this gap.

@@ -1,5 +1,6 @@
 // Random clusters of circles that really do touch, for other modules' tests.
 import random
+import vectors { vec2 }
 import ./geometry { Circle, Pair }
 import ./layout { Layout, Sketch }
 
@@ -31,6 +32,22 @@ fn resting_on(one: Circle, other: Circle, radius: F64, side: F64) -> Circle {
     side * 2.0 * (one.radius * other.radius * radius * (base + radius)).sqrt() / (base * base)
   step = other.center - one.center
   Circle { center: one.center + step.scale(along) + step.perpendicular().scale(across), radius }
+}
+
+// Returns each circle's position after those of the two that it rests on.
+pub fn Packing.trios(self) -> List<[Size; 3]> {
+  @contacts[1..].chunks(2).map(rests => [rests[0].first, rests[1].first, rests[0].second])
+}
+
+// Three mirrors that touch make a round pearl, whose rim passes through their contacts.
+pub fn pearl_between(a: Circle, b: Circle, c: Circle) -> Circle {
+  total = a.radius + b.radius + c.radius
+  var center = vec2(0.0, 0.0)
+  for circle in [a, b, c] {
+    center += circle.center.scale((total - circle.radius) / (2.0 * total))
+  }
+
+  Circle { center, radius: (a.radius * b.radius * c.radius / total).sqrt() }
 }
 
 // Pins some circles as they are. The others' numbers are each off by up to a third of the smallest
