@@ -4,8 +4,12 @@ import ./geometry { Circle, Point }
 
 const width_with_margins = 1.1
 
-// This many reflections bring a point close enough to the lace that the margins cover the rest.
-const search_rounds = 12
+// The lace's edges are found to about this share of its width.
+const precision = 0.001
+
+// A search that has made this many images stops there, and leaves a wider margin.
+const max_images = 200_000
+
 const compass = [vec2(1.0, 0.0), vec2(0.0, 1.0), vec2(-1.0, 0.0), vec2(0.0, -1.0)]
 
 pub data Frame { center: Point, width: F64 }
@@ -23,33 +27,59 @@ pub fn Frame.around(circles: [Circle]) -> Frame {
   Frame { center: low.mix(high, 0.5), width: width_with_margins * (high - low).max_abs_component() }
 }
 
-// The lace is often much smaller than its mirrors. Reflecting a point into one mirror after another
-// draws it toward the lace, so this does that, and keeps the outermost points in each mirror.
+// The lace is often much smaller than its mirrors, so this closes in on it from all four sides.
 pub fn Frame.around_lace(mirrors: [Circle]) -> Frame {
+  var frame = Frame.around(mirrors)
+
   // The lace of one or two mirrors is no more than two points.
-  if mirrors.size < 3 { return Frame.around(mirrors) }
+  if mirrors.size < 3 { return frame }
 
-  var outermost: List<List<Point>> = mirrors.map(mirror => [mirror.center])
-  for _ in 0..search_rounds {
-    outermost =
-      List.filled_by(mirrors.size, index => outermost_images(mirrors[index], index, outermost))
+  // How finely to search depends on the width, so it searches again if that was far too large.
+  loop {
+    fine = precision * frame.width
+    closer = Frame.around(compass.map(direction => outermost_image(mirrors, direction, fine)))
+    if not (closer.width < frame.width / 2.0) { return closer }
+    frame = closer
   }
-
-  Frame.around(outermost.flat_map(points => points.map(center => Circle { center, radius: 0.0 })))
 }
 
-// Reflects the other mirrors' points into this one, and returns the farthest in each direction.
-fn outermost_images(mirror: Circle, index: Size, points_by_mirror: [List<Point>]) -> List<Point> {
-  var images = List<Point>()
-  for other, points in points_by_mirror {
-    if other == index { continue }
-    for point in points { images.push(mirror.reflect(point)) }
+// A mirror, or its image in other mirrors. Reflecting the rest of its family in it makes its
+// children.
+type Image { circle: Circle, reach: F64, family: Size, index: Size }
+
+// The lace lies within the mirrors, and all of it that's in an image lies within that one's
+// children. So this keeps replacing the outermost image by its children, until its radius is down
+// to `fine`. None of the lace reaches farther in this direction than the circle that's returned.
+fn outermost_image(mirrors: [Circle], direction: Point, fine: F64) -> Circle {
+  var families: List<List<Circle>> = [mirrors]
+  var images = Heap<Image>()
+  for index, circle in mirrors {
+    images.push(Image { circle, reach: reach_of(circle, direction), family: 0, index }, is_beyond)
   }
 
-  compass.map(
-    direction => images.max_by(image => image.dot(direction)) else panic("there are other mirrors")
-  )
+  loop {
+    parent = images.pop(is_beyond) else panic("each image leaves children")
+    if parent.circle.radius <= fine or images.size > max_images { return parent.circle }
+    var family = copy families[parent.family]
+    for index, edit circle in family {
+      if index == parent.index { continue }
+      circle = parent.circle.reflect_circle(circle)
+
+      // Between mirrors that overlap, images shrink only until they're the size of the overlap.
+      if not (circle.radius < parent.circle.radius) { return parent.circle }
+      reach = reach_of(circle, direction)
+      images.push(Image { circle, reach, family: families.size, index }, is_beyond)
+    }
+
+    families.push(family)
+  }
 }
+
+fn reach_of(circle: Circle, direction: Point) -> F64 {
+  circle.center.dot(direction) + circle.radius
+}
+
+fn is_beyond(one: Image, other: Image) -> Bool { one.reach > other.reach }
 
 // Returns a point's position from the top left of a picture that's `size` pixels wide.
 pub fn Frame.to_picture(self, point: Point, size: F64) -> Point {

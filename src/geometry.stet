@@ -51,6 +51,13 @@ pub fn Circle.reflect(self, point: Point) -> Point {
   @center + (point - @center).scale(@magnification(point))
 }
 
+// Returns the circle that the other one's rim is reflected onto.
+pub fn Circle.reflect_circle(self, other: Circle) -> Circle {
+  offset = other.center - @center
+  ratio = @radius * @radius / (offset.length_squared() - other.radius * other.radius)
+  Circle { center: @center + offset.scale(ratio), radius: ratio.abs() * other.radius }
+}
+
 pub fn Pair.has(self, index: Size) -> Bool { @first == index or @second == index }
 
 pub fn Pair.touches(self, circles: [Circle], tolerance: Tolerance) -> Bool {
