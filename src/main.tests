@@ -339,3 +339,18 @@ test "the report is true of the circles that it lists" (scribbles: Scribbles, is
     expect (read_file_bytes("lace.ppm") is none) == has_overlap
   })
 }
+
+// Pins every circle as the report gives it, and checks that they still touch and don't overlap.
+fn expect_report_can_be_pinned(circles: Str, contacts: Str, tolerance: F64) {
+  with_layout(circles + contacts, () => {
+    adjusted = run_lace("in --tolerance {tolerance}")
+    pinned = adjusted.stdout.lines().map(line => "{line.trim_suffix(" pinned")} pinned\n").join("")
+    write_file("in", pinned + contacts)
+    again = run_lace("in --tolerance {tolerance}")
+    expect again.exit_code == 0 and again.stdout.lines().size == circles.lines().size
+  })
+}
+
+test "a bead and a huge circle still touch when they're copied from the report" with scenarios {
+  expect_report_can_be_pinned("circle a 0 0 1.582\ncircle b 392.4 0 0.025\n", "touch a b", 0.001)
+}
