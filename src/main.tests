@@ -1,6 +1,8 @@
 // These tests run the real main on a simulated machine.
 import file_details
+import random
 import server/scenarios { CommandResult, read_file, read_file_bytes, run_command, write_file }
+import ./packings { Packing }
 
 // Runs a test's commands on a machine that has this layout in the file "in".
 fn with_layout(text: Str, scene: fn()) {
@@ -353,4 +355,17 @@ fn expect_report_can_be_pinned(circles: Str, contacts: Str, tolerance: F64) {
 
 test "a bead and a huge circle still touch when they're copied from the report" with scenarios {
   expect_report_can_be_pinned("circle a 0 0 1.582\ncircle b 392.4 0 0.025\n", "touch a b", 0.001)
+}
+
+test "the listed circles meet the tolerance, whatever it is and whatever their sizes" (seed: u32)
+    with scenarios {
+  var rng = random.new(seed)
+  packing = Packing.draw(edit rng, largest: F64(10).powi(rng.below(5)))
+  var circles = ""
+  for index, circle in packing.circles {
+    circles += "circle c{index} {circle.center.x} {circle.center.y} {circle.radius}\n"
+  }
+
+  contacts = packing.contacts.map(pair => "touch c{pair.first} c{pair.second}\n").join("")
+  expect_report_can_be_pinned(circles, contacts, F64(10).powi(-1 - rng.below(9)))
 }
