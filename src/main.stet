@@ -115,7 +115,8 @@ fn run(options: Options) {
   }
 
   claim before io.write_stdout(text) {
-    last arrange(rough, _) returned adjusted and text == report(rough.sketches, adjusted).bytes
+    last arrange(rough, _) returned adjusted
+      and text == report(rough.sketches, adjusted, options.tolerance).bytes
   }
 
   claim io.write_stdout.calls.size <= 1
@@ -167,7 +168,9 @@ fn run(options: Options) {
 
   // Two names for a new file can't be told apart until it exists.
   refuse_same_file(diagram_path, print_path, "the diagram and the print")
-  io.write_stdout(report(rough.sketches, adjusted)) catch e { fail write_failed(e) }
+  io.write_stdout(report(rough.sketches, adjusted, options.tolerance)) catch e {
+    fail write_failed(e)
+  }
 
   mirrors = Mirrors.of(adjusted.circles, options.tolerance)
     else fail Failure { cause: :overlap, message: "circles still overlap, so no print was made" }

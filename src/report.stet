@@ -1,14 +1,15 @@
 // The text that tells the printmaker how her circles were adjusted.
 import ./arrangement { Arrangement }
-import ./geometry { Circle, Pair }
+import ./geometry { Circle, Pair, Tolerance }
 import ./layout { Sketch }
 
-pub fn report(sketches: [Sketch], arrangement: Arrangement) -> Text {
+pub fn report(sketches: [Sketch], arrangement: Arrangement, tolerance: Tolerance) -> Text {
   // There's a line for each circle, each unmet contact and each overlap, and nothing else.
   claim {
     adjusted = arrangement.circles
-    circle_lines =
-      range_list(0, sketches.size).flat_map(i => circle_line(sketches[i], adjusted[i]).bytes)
+    circle_lines = range_list(0, sketches.size).flat_map(
+      i => circle_line(sketches[i], adjusted[i], least_allowance(adjusted, tolerance)).bytes
+    )
     unmet_lines = arrangement.unmet.flat_map(
       pair => "unmet contact: {names(sketches, pair)} {fault(adjusted, pair)}\n".bytes
     )
@@ -19,8 +20,9 @@ pub fn report(sketches: [Sketch], arrangement: Arrangement) -> Text {
   }
 
   circles = arrangement.circles
+  allowance = least_allowance(circles, tolerance)
   var text = ""
-  for index, sketch in sketches { text += circle_line(sketch, circles[index]) }
+  for index, sketch in sketches { text += circle_line(sketch, circles[index], allowance) }
   for pair in arrangement.unmet {
     text += "unmet contact: {names(sketches, pair)} {fault(circles, pair)}\n"
   }
@@ -32,14 +34,20 @@ pub fn report(sketches: [Sketch], arrangement: Arrangement) -> Text {
   text
 }
 
-// This has the layout's own form, so that it can be pasted back in.
-fn circle_line(sketch: Sketch, circle: Circle) -> Text {
+// Returns a gap or an overlap that any two of these circles are allowed.
+fn least_allowance(circles: [Circle], tolerance: Tolerance) -> F64 {
+  circles.map(circle => tolerance * circle.radius).min() else F64.infinity()
+}
+
+// This has the layout's own form, so that it can be pasted back in. Rounding uses up only a sliver
+// of the allowance, so circles that touched still do.
+fn circle_line(sketch: Sketch, circle: Circle, allowance: F64) -> Text {
   numbers = [circle.center.x, circle.center.y, circle.radius]
   if sketch.is_pinned {
     return "circle {sketch.name} {numbers.map(number => number.without_exponent()).join(" ")} pinned\n"
   }
 
-  places = decimal_places(circle.radius, digits: 7)
+  places = max(decimal_places(circle.radius, digits: 7), decimal_places(allowance, digits: 4))
   "circle {sketch.name} {numbers.map(number => rounded(number, places)).join(" ")}\n"
 }
 
@@ -60,10 +68,11 @@ fn decimal_places(length: F64, digits: Int) -> Int {
 }
 
 fn rounded(number: F64, places: Int) -> Text {
-  digits = number.to_fixed(places)
-  short = digits.without_trailing_zeros()
+  (digits, exact) = (number.to_fixed(places), number.without_exponent())
+  short = if exact.size < digits.size { exact[..] } else { digits.without_trailing_zeros() }
   if short == "-0" { "0" } else { short }
 }
 
 expect rounded(2.50004, 3) == "2.5" and rounded(-0.00001, 3) == "0" and rounded(100.0, 0) == "100"
+expect rounded(0.1, 100) == "0.1"
 expect decimal_places(0.0123, digits: 3) == 4 and decimal_places(12345.0, digits: 3) == 0

@@ -8,7 +8,7 @@ test "each pair is listed by name, with how far off it is" {
     overlaps: [Pair { first: 0, second: 2 }],
   }
 
-  expect report(rough.sketches, adjusted).lines() == [
+  expect report(rough.sketches, adjusted, 0.001).lines() == [
     "circle a 0 0 1 pinned",
     "circle b 1234.5678 0 2",
     "circle c 0 -1 0.01234568",
@@ -27,7 +27,8 @@ test "a pinned circle reads back exactly, and a free one to seven digits" (
   reach = min(radius * F64(10).pow(8.0 * rng.float()), 1e12)
   circle = Circle(reach * (rng.float() - 0.5), reach * (rng.float() - 0.5), radius)
   sketch = Sketch { name: "a", circle, is_pinned }
-  [again] = layout.parse(circle_line(sketch, circle)).sketches else panic("it's one circle")
+  [again] =
+    layout.parse(circle_line(sketch, circle, 0.5 * radius)).sketches else panic("it's one circle")
   error = if is_pinned { 0.0 } else { 1e-6 * radius }
   expect again.name == "a" and again.is_pinned == is_pinned
   expect (again.circle.center - circle.center).max_abs_component() <= error
