@@ -150,3 +150,11 @@ test "a close sketch of circles that can touch meets every contact, whatever the
   adjusted = arrange(packing.sketched(edit rng), tolerance)
   expect adjusted.unmet.is_empty() and adjusted.overlaps.is_empty()
 }
+
+// These overlap, and leave no gap between them.
+const vise = "circle a 1 5 3.5 pinned\ncircle b 6 5 2 pinned\ncircle c 5 1 3 pinned\n"
+
+test "a wedged circle keeps the contact that it was sketched closest to" {
+  adjusted = arranged(vise + "circle wedged 4.3 3.9 0.1\ntouch wedged a b c")
+  expect not adjusted.unmet.has(Pair { first: 0, second: 3 })
+}
