@@ -158,3 +158,26 @@ test "a wedged circle keeps the contact that it was sketched closest to" {
   adjusted = arranged(vise + "circle wedged 4.3 3.9 0.1\ntouch wedged a b c")
   expect not adjusted.unmet.has(Pair { first: 0, second: 3 })
 }
+
+fn expect_closest_contact_wins(rough: Layout) {
+  closest = rough.contacts.min_by(pair => {
+    (a, b) = (rough.sketches[pair.first].circle, rough.sketches[pair.second].circle)
+    a.clearance(b).abs() / (a.radius + b.radius)
+  }) else return
+
+  if arrange(Layout { ..rough, contacts: [closest] }, tolerance).unmet.is_empty() {
+    expect not arrange(rough, tolerance).unmet.has(closest)
+  }
+}
+
+test "the closest contact is met if it could be alone, whatever is sketched" (
+  scribbles: Scribbles,
+) {
+  expect_closest_contact_wins(layout_of(scribbles))
+}
+
+test "the closest contact is met if it could be alone, wherever a circle is wedged" (seed: u32) {
+  var rng = random.new(seed)
+  (x, y, radius) = (3.3 + 2.0 * rng.float(), 2.9 + 2.0 * rng.float(), 0.01 + rng.float())
+  expect_closest_contact_wins(parse(vise + "circle d {x} {y} {radius}\ntouch d a b c"))
+}
