@@ -64,7 +64,7 @@ fn meet_most_contacts(layout: Layout, tolerance: Tolerance) -> List<Circle> {
   var batches: List<List<Pair>> = [
     layout.contacts
       .filter(pair => is_adjustable(sketches, pair))
-      .sorted_by(pair => roughness(sketches[pair.first].circle, sketches[pair.second].circle)),
+      .sorted_by(pair => roughness(layout, pair)),
   ]
   while batches.pop() is some(batch) {
     invariant was_settled_for_met_contacts(circles, tolerance)
@@ -140,6 +140,7 @@ fn is_adjustable(sketches: [Sketch], pair: Pair) -> Bool {
   not (sketches[pair.first].is_pinned and sketches[pair.second].is_pinned)
 }
 
-fn roughness(one: Circle, other: Circle) -> F64 {
+fn roughness(layout: Layout, pair: Pair) -> F64 {
+  (one, other) = (layout.sketches[pair.first].circle, layout.sketches[pair.second].circle)
   one.clearance(other).abs() / (one.radius + other.radius)
 }
