@@ -128,15 +128,31 @@ fn run(options: Options) {
     last arrange returned adjusted and identical(print.mirrors.circles, adjusted.circles)
   }
 
-  // A print comes with no listed overlap, and one that's refused comes with at least one.
+  // A print comes with no listed overlap, and one that's refused comes with at least one, and with
+  // the diagram.
   claim before save_print(_, _) {
     last arrange returned adjusted and adjusted.overlaps.is_empty()
   }
 
   claim if fails Failure { cause: :overlap, .. } {
-    io.write_stdout returned _
+    save_diagram returned _
+      and io.write_stdout returned _
       and last arrange returned adjusted
       and not adjusted.overlaps.is_empty()
+  }
+
+  // Each picture is saved where it was asked for, so no other file is replaced.
+  claim before io.save(path, _) {
+    if options.diagram is some(file) { path == file.path() }
+  }
+
+  claim before io.save_with(path, _, _) {
+    if options.print is some(file) { path == file.path() }
+  }
+
+  // Once the report is out, only an overlap keeps the print from being tried.
+  claim if not (fails Failure { cause: :overlap, .. }) {
+    after io.write_stdout(_) returned _ { save_print called }
   }
 
   // A run that succeeds has left nothing out.
