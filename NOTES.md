@@ -8,7 +8,16 @@
 - May one circle enclose the others, as a frame? Here a circle inside another overlaps it.
 - Should deleting an unmet contact from the layout always leave the circles as they were? Here it
   nearly always does. But the search tries contacts in batches, so it can then keep a different set
-  of the others, and now and then a smaller one.
+  of the others, and now and then a smaller one. Trying each contact in turn would be far slower.
+- Should a contact be given up rather than met by a drastic change? Here there's no limit, so
+  contacts that cross in the sketch can shrink circles to specks, or grow them a thousandfold. A limit
+  would list such contacts as unmet, and with them some that were really meant.
+- Should what's finer than rounding be refused? Here it's accepted. At a tolerance of 1e-14 easy
+  contacts are given up, and at 1e-16 rounding alone can stop a print. With radii some 1e12 times
+  apart, a gap can pass for a touch. Any fixed limit would also refuse layouts that work.
+- Do layouts of hundreds of circles with impossible contacts matter? Here they're slow: 1,024 circles
+  take half a second, but a minute with one impossible contact, and 256 with 74 unmet ones take two
+  minutes. Giving up sooner would lose some contacts that can be met.
 
 ## Rules that must always hold
 1. A circle that I pinned keeps exactly its center and its size.
@@ -26,7 +35,12 @@
 - When contacts conflict, those sketched closest to touching win. One that's given up has no effect
   on the circles: they come out as if only the others that were kept had been asked for. It isn't
   listed if its circles come to touch anyway.
-- A free circle grows or shrinks as much as its contacts need, with no limit.
+- Two circles that are within the tolerance don't close off a gap if another lies in the slit between
+  them.
+- The report gives a pinned circle exactly, and a free one to at least seven digits, with as many more
+  as the tolerance needs, so that its line can be pasted back and pinned.
+- A run that's interrupted leaves any earlier print as it was, and may leave a hidden partial file
+  beside it until that print is next saved.
 - An overlap still saves the diagram, and leaves any earlier print as it was.
 - The print and the diagram can't be the same file.
 - A pair that was asked to touch and overlaps instead is listed both as unmet and as an overlap.

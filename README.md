@@ -65,31 +65,38 @@ Each point ends with where its proof stops.
 - **The report lists just the requested pairs that don't touch, and just the pairs that overlap.**
   It has a line for each of those and for each circle, and a run puts nothing else on standard output.
   The circles were settled only for contacts that they meet. The distance between two circles, what
-  counts as touching, and the names and numbers in a line are only tested.
+  counts as touching, and all that a line says of its circles are only tested.
 - **An overlap stops the print just when one is listed.** A print is saved only if no two circles
   overlap beyond the tolerance. That's checked on every run, and it's proved that the check covers
   every pair, can't be skipped and agrees with the report. So exit code 1 always comes with a listed
-  pair, and 0 with none and with both pictures saved. Circles that count as touching never stop it.
+  pair and the diagram, and 0 with none and with both pictures saved. Once the report is out, nothing
+  else keeps the print from being tried, such as an unmet contact or circles that count as touching.
+  Measuring an overlap is only tested.
 - **No point is reflected through the same circle twice in a row.** It's reflected only through a
   circle that contains it, and goes on until no other circle does or it reaches your limit. The
   formulas for containing and reflecting are only tested.
 - **Each pixel is colored by its own reflections.** It's a blend of four points, each of which is
-  shaded by its own sequence and no other's. Every row is written once and in order, at the size that
-  you asked for. Which part of the plane is shown, which color a sequence gets, the blending and the
-  PPM's header are only tested.
+  shaded by its own sequence and no other's. Every row is handed on once and in order, at the size
+  that you asked for. Which part of the plane is shown, which color a sequence gets, the blending, and
+  that the file holds just its header and those rows are only tested.
+- **Each picture is saved at the path that you give for it.** The default names are only tested.
 - **No picture is saved over your layout, nor the print over the diagram.** That's checked on every
   run, by asking the system whether two paths lead to one file. It's proved that no save can skip the
   check, and that nothing else changes a file. That the check sees through links is only tested, and
   it can't cover a link that another program changes during the run.
 
-The proofs don't show that a run ends without a panic.
+The proofs don't show that a run ends without a panic, or that a good layout is accepted. They're
+about the computer's rounded numbers, and not exact geometry.
 
 ## What's only tested
 
 - All that's named as such above.
 - That contacts get met, and that free circles are pushed apart. The search starts from your sketch,
-  so it can miss an arrangement that's far from it, and then lists the contacts that it gave up.
+  so it can miss an arrangement that's far from it, or now and then one whose sizes differ
+  enormously. It then lists the contacts that it gave up.
+- That the closest contact wins a conflict, that the listed circles still touch when they're pasted
+  back, and that the default view holds the whole lace.
 - The print's look. Whole prints are compared, byte for byte, with a plain version in many views and
   at several limits. The gaps, the inks and the pearls' shape and shine, which that version shares,
   have tests of their own. So do `--center`, `--zoom`, and the ivory of a pixel that's given up.
-- The diagram's marks, the pictures' file names, and which failures exit with 2 and which with 3.
+- The diagram's marks, and which failures exit with 2 and which with 3.
