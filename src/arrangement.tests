@@ -133,6 +133,12 @@ test "the examples meet all their contacts, close to where they were sketched" {
   }
 }
 
+test "a mistaken contact across the doily is listed, and doesn't shrink a circle to a speck" {
+  adjusted = arranged(doily + "touch CD EA")
+  expect adjusted.unmet == [Pair { first: 10, second: 14 }]
+  expect adjusted.circles == arranged(doily).circles
+}
+
 test "a bead between a small circle and a huge one doesn't keep them from touching" {
   adjusted = arranged("""
     circle small 0 0 1 pinned

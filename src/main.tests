@@ -38,6 +38,33 @@ test "a contact that's off by more than the tolerance is listed by pair" with sc
   })
 }
 
+test "a contact that no circle could meet is listed, and the circle stays as it was drawn"
+    with scenarios {
+  circles = "circle a -3 0 2 pinned\ncircle b 3 0 2 pinned\ncircle c 9 0 2 pinned\ncircle d 0 4 3\n"
+  with_layout(circles + "touch d a b c", () => {
+    expect run_lace("in")
+      == CommandResult { stdout: circles + "unmet contact: c and d are 4.85 apart\n" }
+  })
+}
+
+// Each `d` is sketched touching a and b, and only one circle touches c as well.
+test "a contact is met only if that resizes a circle no more than tenfold" with scenarios {
+  (c, d, outcome) = each(
+    ("0 20 10", "0 2.75 0.25", "0 8 2"),
+    (
+      "0 20 10",
+      "0 2.3890625 0.1890625",
+      "0 2.3890625 0.1890625\nunmet contact: c and d are 7.42 apart",
+    ),
+    ("0 2.75 0.25", "0 8 2", "0 3.375 0.375"),
+    ("0 2.75 0.25", "0 20 10", "0 20 10\nunmet contact: c and d are 7 apart"),
+  )
+  pins = "circle a -15 0 15 pinned\ncircle b 15 0 15 pinned\ncircle c {c} pinned\n"
+  with_layout(pins + "circle d {d}\ntouch d a b c", () => {
+    expect run_lace("in") == CommandResult { stdout: pins + "circle d {outcome}\n" }
+  })
+}
+
 test "a layout that's missing, empty or mistaken is refused" with scenarios {
   (arguments, text, message) = each(
     ("other", "", "\"other\": no such file or folder"),
