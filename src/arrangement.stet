@@ -14,6 +14,9 @@ pub fn arrange(layout: Layout, tolerance: Tolerance) -> Arrangement {
   // A pinned circle keeps exactly its center and its size.
   claim keeps_pins(layout.sketches, result.circles)
 
+  // No circle comes out more than ten times larger or smaller than it was sketched.
+  claim keeps_sizes(layout.sketches, result.circles)
+
   // Every contact either touches or is listed, and nothing else is listed.
   claim every pair in layout.contacts {
     pair.touches(result.circles, tolerance) or result.unmet.has(pair)
@@ -48,6 +51,13 @@ pub fn arrange(layout: Layout, tolerance: Tolerance) -> Arrangement {
   unmet = layout.contacts.filter(pair => not pair.touches(circles, tolerance))
   overlaps = overlapping_pairs(circles, tolerance)
   Arrangement { circles, unmet, overlaps }
+}
+
+spec fn keeps_sizes(sketches: [Sketch], circles: [Circle]) -> Bool {
+  circles.size == sketches.size and every i in 0..sketches.size {
+    drawn = sketches[i].circle.radius
+    if drawn > 0.0 { drawn / 10.0 <= circles[i].radius <= drawn * 10.0 }
+  }
 }
 
 // An impossible contact would pull every circle near it out of true. So this keeps only contacts

@@ -93,6 +93,45 @@ test "whatever is sketched, pins hold and the lists tell the truth" (scribbles: 
   }
 }
 
+fn expect_sizes_kept(rough: Layout, circles: [Circle]) {
+  for index, sketch in rough.sketches {
+    expect sketch.circle.radius / 10.0 <= circles[index].radius <= sketch.circle.radius * 10.0
+  }
+}
+
+test "whatever is sketched, no circle is resized more than tenfold" (scribbles: Scribbles) {
+  rough = layout_of(scribbles)
+  expect_sizes_kept(rough, arrange(rough, tolerance).circles)
+}
+
+// Returns circles of many sizes, strewn over a honeycomb that's mostly pinned and has narrow gaps.
+fn crowd(seed: u32) -> Layout {
+  var rng = random.new(seed), sketches = List<Sketch>()
+  for row in 0..4 {
+    for column in 0..4 {
+      circle = Circle(F64(2 * column + row % 2), 1.732 * F64(row), 0.99)
+      sketches.push(Sketch { name: "", circle, is_pinned: rng.below(7) > 0 })
+    }
+  }
+
+  for _ in 0..1 + rng.below(14) {
+    circle = Circle(7.0 * rng.float(), 5.0 * rng.float(), 4.0 / F64(300).pow(rng.float()))
+    sketches.push(Sketch { name: "", circle })
+  }
+
+  Layout { sketches, contacts: [] }
+}
+
+fn expect_pushed_clear(rough: Layout) {
+  adjusted = arrange(rough, tolerance)
+  expect adjusted.overlaps.is_empty()
+  expect_sizes_kept(rough, adjusted.circles)
+}
+
+test "crowded circles all get clear, and none is resized more than tenfold" (seed: u32) {
+  expect_pushed_clear(crowd(seed))
+}
+
 // Returns true if these circles are what comes of leaving out `count` of the layout's contacts.
 fn comes_without(rough: Layout, count: Int, circles: [Circle]) -> Bool {
   if count == 0 { return arrange(rough, tolerance).circles == circles }
@@ -137,6 +176,15 @@ test "a mistaken contact across the doily is listed, and doesn't shrink a circle
   adjusted = arranged(doily + "touch CD EA")
   expect adjusted.unmet == [Pair { first: 10, second: 14 }]
   expect adjusted.circles == arranged(doily).circles
+}
+
+test "no contact that's added to an example resizes a circle more than tenfold" {
+  var rough = parse(each(gasket, flower, doily))
+  second = each(1..rough.sketches.size)
+  rough.contacts.push_unique(Pair { first: each(0..second), second })
+  adjusted = arrange(rough, tolerance)
+  expect adjusted.overlaps.is_empty()
+  expect_sizes_kept(rough, adjusted.circles)
 }
 
 test "a bead between a small circle and a huge one doesn't keep them from touching" {
