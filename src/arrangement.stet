@@ -2,7 +2,7 @@
 import ./geometry { Circle, Pair, Tolerance, is_in_order, pairs_where }
 import ./layout { Layout, Sketch }
 import ./mirrors { are_apart }
-import ./settling { approaches, keeps_pins, settle }
+import ./settling { Approach, approaches, keeps_pins, settle }
 
 pub data Arrangement {
   circles: List<Circle>,  // These are in the same order as the layout's sketches.
@@ -64,10 +64,11 @@ spec fn keeps_sizes(sketches: [Sketch], circles: [Circle]) -> Bool {
 // that can all be met together, and favors those that were sketched closest to touching.
 fn meet_most_contacts(layout: Layout, tolerance: Tolerance) -> List<Circle> {
   claim keeps_pins(layout.sketches, result)
+  claim keeps_sizes(layout.sketches, result)
   claim was_settled_for_met_contacts(result, tolerance)
 
   sketches = lift_out_wedged(layout.sketches, tolerance)
-  var circles = meet_all(sketches, [], tolerance) else settle(sketches, [])
+  var circles = meet_all(sketches, [], tolerance) else limit_sizes(sketches, settle(sketches, []))
   var kept = List<Pair>()
 
   // A batch that fails is halved, so a few bad contacts are found without trying each in turn.
@@ -94,8 +95,9 @@ fn meet_most_contacts(layout: Layout, tolerance: Tolerance) -> List<Circle> {
 }
 
 spec fn was_settled_for_met_contacts(circles: [Circle], tolerance: Tolerance) -> Bool {
-  any settle(_, wanted, _) returned settled {
-    identical(settled[..], circles) and every pair in wanted { pair.touches(circles, tolerance) }
+  any settle(sketches, wanted, _) returned settled {
+    identical(limit_sizes(sketches, settled)[..], circles)
+      and every pair in wanted { pair.touches(circles, tolerance) }
   }
 }
 
@@ -103,9 +105,10 @@ spec fn was_settled_for_met_contacts(circles: [Circle], tolerance: Tolerance) ->
 // the contacts, so such a circle starts again to the right of all the others.
 fn lift_out_wedged(sketches: [Sketch], tolerance: Tolerance) -> List<Sketch> {
   claim has_same_pins(sketches, result)
+  claim has_same_radii(sketches, result)
 
   if meet_all(sketches, [], tolerance) is not none { return sketches }
-  overlaps = overlapping_pairs(settle(sketches, []), tolerance)
+  overlaps = overlapping_pairs(limit_sizes(sketches, settle(sketches, [])), tolerance)
   var right_edge = sketches.map(sketch => sketch.circle.center.x + sketch.circle.radius).max()
     else panic("an overlap takes two circles")
   var lifted = copy sketches
@@ -126,20 +129,68 @@ spec fn has_same_pins(before: [Sketch], after: [Sketch]) -> Bool {
   }
 }
 
+spec fn has_same_radii(before: [Sketch], after: [Sketch]) -> Bool {
+  after.size == before.size
+    and every i in 0..before.size { identical(after[i].circle.radius, before[i].circle.radius) }
+}
+
 // Returns circles that meet all these contacts without overlapping, if it can find any.
 fn meet_all(sketches: [Sketch], contacts: [Pair], tolerance: Tolerance) -> List<Circle>? {
   claim if result is some(circles) { keeps_pins(sketches, circles) }
+  claim if result is some(circles) { keeps_sizes(sketches, circles) }
   claim if result is some(circles) { was_settled_for_met_contacts(circles, tolerance) }
 
-  for approach in approaches(sketches) {
-    circles = settle(sketches, contacts, approach)
-    if contacts.all(pair => pair.touches(circles, tolerance))
-        and not overlapping_pairs(circles, tolerance).any(pair => is_adjustable(sketches, pair)) {
-      return circles
+  // If only the size limit is in the way, the circles may get there by moving rather than resizing.
+  var starts = copy sketches
+  for pliancy in [1.0, 0.1, 0.0] {
+    var beyond_limit: List<Circle>? = none
+    for approach in approaches(starts) {
+      settled = settle(starts, contacts, Approach { ..approach, pliancy })
+      circles = limit_sizes(starts, settled)
+      if fits(sketches, contacts, circles, tolerance) { return circles }
+      if beyond_limit is none and fits(sketches, contacts, settled, tolerance) {
+        beyond_limit = settled
+      }
     }
+
+    starts = move_overgrown(starts, try beyond_limit)
   }
 
   none
+}
+
+// A circle that grew too large may have had to reach around others. Its center then has a clear way
+// to its contacts, so it starts again from there.
+fn move_overgrown(sketches: [Sketch], settled: [Circle]) -> List<Sketch> {
+  claim has_same_pins(sketches, result) and has_same_radii(sketches, result)
+
+  var moved = copy sketches
+  for index, sketch in sketches {
+    circle = settled[index]
+    if not sketch.is_pinned and circle.radius > sketch.nearest_allowed(circle.radius) {
+      moved[index].circle.center = circle.center
+    }
+  }
+
+  moved
+}
+
+fn fits(sketches: [Sketch], contacts: [Pair], circles: [Circle], tolerance: Tolerance) -> Bool {
+  contacts.all(pair => pair.touches(circles, tolerance))
+    and not overlapping_pairs(circles, tolerance).any(pair => is_adjustable(sketches, pair))
+}
+
+// This comes after the search, so that a contact that took too much resizing comes apart. A search
+// that slid along the limit would meet more mistaken ones, with the design distorted to that limit.
+fn limit_sizes(sketches: [Sketch], circles: [Circle]) -> List<Circle> {
+  claim keeps_sizes(sketches, result)
+  claim if keeps_pins(sketches, circles) { keeps_pins(sketches, result) }
+
+  List.filled_by(sketches.size, index => {
+    (sketch, circle) = (sketches[index], circles[index])
+    if sketch.is_pinned { return sketch.circle }
+    Circle { ..circle, radius: sketch.nearest_allowed(circle.radius) }
+  })
 }
 
 fn overlapping_pairs(circles: [Circle], tolerance: Tolerance) -> List<Pair> {

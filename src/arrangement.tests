@@ -1,4 +1,5 @@
 import random
+import vectors { vec2 }
 import ./layout { parse }
 import ./packings { Packing }
 
@@ -153,10 +154,10 @@ test "whatever is sketched, the unmet contacts leave no trace" (scribbles: Scrib
 
 test "a contact that's given up isn't listed if its circles come to touch anyway" {
   heap = ["a", "b", "c", "d", "e", "f"].map(name => "circle {name} 0 0 0.5\n").join("")
-  kept = heap + "touch c a b\ntouch d a b c\n"
-  adjusted = arranged(kept + "touch e b c\ntouch f a b")
-  expect adjusted.unmet == [Pair { first: 1, second: 5 }]
-  expect adjusted.circles == arranged(kept + "touch e c\ntouch f a").circles
+  kept = heap + "touch b a c\ntouch d c\ntouch e a c\n"
+  adjusted = arranged(kept + "touch f a b d")
+  expect adjusted.unmet == [Pair { first: 3, second: 5 }]
+  expect adjusted.circles == arranged(kept + "touch f b").circles
 }
 
 const gasket: Str = embed "../examples/gasket.lace"
@@ -185,6 +186,50 @@ test "no contact that's added to an example resizes a circle more than tenfold" 
   adjusted = arrange(rough, tolerance)
   expect adjusted.overlaps.is_empty()
   expect_sizes_kept(rough, adjusted.circles)
+}
+
+test "a circle can come out exactly ten times larger or smaller, but no more" {
+  (c, drawn, is_met) = each(
+    ("0 20 10", 0.2, true),  // This needs a radius of 2.
+    ("0 20 10", 0.1999999, false),
+    ("0 2.75 0.25", 3.75, true),  // This needs a radius of 0.375.
+    ("0 2.75 0.25", 3.7500001, false),
+  )
+  y = (drawn * (drawn + 30.0)).sqrt()
+  rough = parse("""
+    circle a -15 0 15 pinned
+    circle b 15 0 15 pinned
+    circle c {c} pinned
+    circle d 0 {y} {drawn}
+    touch d a b c
+    """)
+  adjusted = arrange(rough, 1e-12)
+  expect adjusted.unmet.is_empty() == is_met
+  expect_sizes_kept(rough, adjusted.circles)
+}
+
+test "a circle that would have to grow too much to reach another moves to it" {
+  rough = parse("circle a 0 0 1 pinned\ncircle b {each(30, 300, 1_000_000)} 0 1\ntouch a b")
+  adjusted = arrange(rough, tolerance)
+  expect adjusted.unmet.is_empty()
+  expect_sizes_kept(rough, adjusted.circles)
+}
+
+test "a stray bead moves to the flower, whose petals still resize to fit" {
+  rough = parse(flower + "circle bead 0 100 0.2\ntouch bead a")
+  adjusted = arrange(rough, tolerance)
+  expect adjusted.unmet.is_empty()
+  expect_sizes_kept(rough, adjusted.circles)
+}
+
+// These touch, and their gap has room for a radius of 2 at (0, 8).
+const trio = "circle a -15 0 15 pinned\ncircle b 15 0 15 pinned\ncircle c 0 20 10 pinned\n"
+
+test "a circle shrinks to fit a gap within the limit, and otherwise has to leave it" {
+  (drawn, stays) = each((19, true), (21, false))
+  rough = parse(trio + "circle d 0 8 {drawn}")
+  expect_pushed_clear(rough)
+  expect arrange(rough, tolerance).circles[3].contains(vec2(0.0, 8.0)) == stays
 }
 
 test "a bead between a small circle and a huge one doesn't keep them from touching" {

@@ -8,9 +8,17 @@ const min_radius = 1e-12
 // Much farther from the origin than this, rounding couldn't tell a circle's rim from its center.
 const max_radii_from_origin = 1e9
 
+// A circle may come out this many times larger or smaller than it was sketched.
+const max_resize = 10.0
+
 pub type Coordinate = F64 where it.abs() <= max_length, "must be from -1e12 to 1e12"
 
 pub data Sketch { name: Text, circle: Circle, is_pinned: Bool = false }
+
+// Returns the nearest radius to this one that the circle may come out with.
+pub fn Sketch.nearest_allowed(self, radius: F64) -> F64 {
+  radius.max_ignoring_nan(@circle.radius / max_resize).min_ignoring_nan(@circle.radius * max_resize)
+}
 
 // Each contact appears once, with the earlier circle first.
 pub data Layout { sketches: List<Sketch>, contacts: List<Pair> }

@@ -24,7 +24,8 @@ const unknowns_per_circle = 3
 
 // A way to search. Each free circle starts by being disturbed by up to `shake` radii, the same way
 // on every run. No change is measured in a length of more than `max_stride` smallest radii.
-pub data Approach { shake: F64 = 0.0, max_stride: F64 = F64.infinity() }
+// `pliancy` is how readily circles resize: as readily as they move at 1, and not at all at 0.
+pub data Approach { shake: F64 = 0.0, max_stride: F64 = F64.infinity(), pliancy: F64 = 1.0 }
 
 // Returns the approaches that are worth trying on these circles, best first.
 pub fn approaches(sketches: [Sketch]) -> List<Approach> {
@@ -64,6 +65,7 @@ pub fn settle(
     sketches,
     contacts: Set.of(contacts),
     stride_limit: approach.stride_limit(sketches),
+    pliancy: approach.pliancy,
   }
 
   var circles = goal.shaken(approach.shake), damping = 1.0
@@ -88,7 +90,7 @@ pub fn settle(
   circles
 }
 
-type Goal { sketches: [Sketch], contacts: Set<Pair>, stride_limit: F64 }
+type Goal { sketches: [Sketch], contacts: Set<Pair>, stride_limit: F64, pliancy: F64 }
 
 fn Goal.shaken(self, shake: F64) -> List<Circle> {
   claim keeps_pins(@sketches, result)
@@ -148,7 +150,7 @@ fn Goal.shift_stride(self, index: Size, circle: Circle) -> F64 {
   min(max(@sketches[index].circle.radius, circle.radius), @stride_limit)
 }
 
-fn Goal.growth_stride(self, circle: Circle) -> F64 { min(circle.radius, @stride_limit) }
+fn Goal.growth_stride(self, circle: Circle) -> F64 { @pliancy * min(circle.radius, @stride_limit) }
 
 fn total_strain(equations: [Equation]) -> F64 {
   equations.sum(equation => equation.target * equation.target)
