@@ -107,18 +107,33 @@ fn lift_out_wedged(sketches: [Sketch], tolerance: Tolerance) -> List<Sketch> {
   claim has_same_pins(sketches, result)
   claim has_same_radii(sketches, result)
 
-  if meet_all(sketches, [], tolerance) is not none { return sketches }
-  overlaps = overlapping_pairs(limit_sizes(sketches, settle(sketches, [])), tolerance)
-  var right_edge = sketches.map(sketch => sketch.circle.center.x + sketch.circle.radius).max()
-    else panic("an overlap takes two circles")
+  // The others settle differently once a circle is out, and that can wedge one of them in turn.
   var lifted = copy sketches
-  for index, sketch in sketches {
-    if sketch.is_pinned or not overlaps.any(pair => pair.has(index)) { continue }
-    lifted[index].circle.center.x = right_edge + 2.0 * sketch.circle.radius
-    right_edge += 3.0 * sketch.circle.radius
+  for _ in sketches {
+    if meet_all(lifted, [], tolerance) is not none { break }
+    wedged = wedged_circles(lifted, tolerance)
+    var right_edge = lifted.map(sketch => sketch.circle.center.x + sketch.circle.radius).max()
+      else panic("an overlap takes two circles")
+    for index, sketch in sketches {
+      if sketch.is_pinned or not wedged.has(index) { continue }
+      lifted[index].circle.center.x = right_edge + 2.0 * sketch.circle.radius
+      right_edge += 3.0 * sketch.circle.radius
+    }
   }
 
   lifted
+}
+
+// Returns the positions of the circles that can't be pushed clear. If the size limit stops some of
+// them, the rest may only be in their way.
+fn wedged_circles(sketches: [Sketch], tolerance: Tolerance) -> List<Size> {
+  settled = settle(sketches, [])
+  stuck = overlapping_pairs(limit_sizes(sketches, settled), tolerance)
+    .flat_map(pair => [pair.first, pair.second])
+  too_small = stuck.filter(
+    index => sketches[index].nearest_allowed(settled[index].radius) > settled[index].radius
+  )
+  if too_small.is_empty() { stuck } else { too_small }
 }
 
 spec fn has_same_pins(before: [Sketch], after: [Sketch]) -> Bool {

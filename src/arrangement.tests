@@ -105,16 +105,19 @@ test "whatever is sketched, no circle is resized more than tenfold" (scribbles: 
   expect_sizes_kept(rough, arrange(rough, tolerance).circles)
 }
 
-// Returns circles of many sizes, strewn over a honeycomb that's mostly pinned and has narrow gaps.
-fn crowd(seed: u32) -> Layout {
-  var rng = random.new(seed), sketches = List<Sketch>()
-  for row in 0..4 {
-    for column in 0..4 {
-      circle = Circle(F64(2 * column + row % 2), 1.732 * F64(row), 0.99)
-      sketches.push(Sketch { name: "", circle, is_pinned: rng.below(7) > 0 })
-    }
-  }
+// These are pinned, and each gap between them has room for a radius of 0.16.
+fn honeycomb() -> List<Sketch> {
+  List.filled_by(16, index => {
+    (row, column) = (index / 4, index % 4)
+    circle = Circle(F64(2 * column + row % 2), 1.732 * F64(row), 0.99)
+    Sketch { name: "", circle, is_pinned: true }
+  })
+}
 
+// Returns circles of many sizes, strewn over a honeycomb that has a few loose cells.
+fn crowd(seed: u32) -> Layout {
+  var rng = random.new(seed), sketches = honeycomb()
+  for edit sketch in sketches { sketch.is_pinned = rng.below(7) > 0 }
   for _ in 0..1 + rng.below(14) {
     circle = Circle(7.0 * rng.float(), 5.0 * rng.float(), 4.0 / F64(300).pow(rng.float()))
     sketches.push(Sketch { name: "", circle })
@@ -131,6 +134,35 @@ fn expect_pushed_clear(rough: Layout) {
 
 test "crowded circles all get clear, and none is resized more than tenfold" (seed: u32) {
   expect_pushed_clear(crowd(seed))
+}
+
+test "a circle that's too large for its gap is lifted out, and a bead in its way isn't" {
+  sketches = honeycomb() + parse("circle large 2 2.31 2\ncircle bead 2 2.1 0.04").sketches
+  [.., large, bead] =
+    arrange(Layout { sketches, contacts: [] }, tolerance).circles else panic("there are 18 circles")
+  expect large.radius == 2.0 and large.center.x - large.radius > 8.0
+  expect bead == Circle(2.0, 2.1, 0.04)
+}
+
+test "a circle that's wedged only once another is lifted out is lifted out too" {
+  expect_pushed_clear(parse("""
+    circle a 2 0 0.9742 pinned
+    circle b 4 0 0.9742 pinned
+    circle c 6 0 0.9742 pinned
+    circle d 1 1.732051 0.9742 pinned
+    circle e 3 1.732051 0.9742 pinned
+    circle f 5 1.732051 0.9742 pinned
+    circle g 0 3.464102 0.9742
+    circle h 2 3.464102 0.9742 pinned
+    circle i 4 3.464102 0.9742 pinned
+    circle j 6.638 4.359 0.764
+    circle k 5.235 3.447 0.0175
+    circle l 2.605 2.111 2.21
+    circle m 2.694 1.69 1.86
+    circle n 0.419 2.599 0.0239
+    circle o 5.276 0.166 0.181
+    circle p 3.2 3.947 0.0297
+    """))
 }
 
 // Returns true if these circles are what comes of leaving out `count` of the layout's contacts.
