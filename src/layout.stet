@@ -20,6 +20,8 @@ pub fn Sketch.nearest_allowed(self, radius: F64) -> F64 {
   radius.max_ignoring_nan(@circle.radius / max_resize).min_ignoring_nan(@circle.radius * max_resize)
 }
 
+pub fn Sketch.allows(self, radius: F64) -> Bool { @nearest_allowed(radius) == radius }
+
 // Each contact appears once, with the earlier circle first.
 pub data Layout { sketches: List<Sketch>, contacts: List<Pair> }
 

@@ -42,13 +42,21 @@ fn least_allowance(circles: [Circle], tolerance: Tolerance) -> F64 {
 // This has the layout's own form, so that it can be pasted back in. Rounding uses up only a sliver
 // of the allowance, so circles that touched still do.
 fn circle_line(sketch: Sketch, circle: Circle, allowance: F64) -> Text {
-  numbers = [circle.center.x, circle.center.y, circle.radius]
   if sketch.is_pinned {
+    numbers = [circle.center.x, circle.center.y, circle.radius]
     return "circle {sketch.name} {numbers.map(number => number.without_exponent()).join(" ")} pinned\n"
   }
 
   places = max(decimal_places(circle.radius, digits: 7), decimal_places(allowance, digits: 4))
-  "circle {sketch.name} {numbers.map(number => rounded(number, places)).join(" ")}\n"
+  (x, y) = (rounded(circle.center.x, places), rounded(circle.center.y, places))
+  "circle {sketch.name} {x} {y} {shown_radius(sketch, circle.radius, places)}\n"
+}
+
+// A radius is given exactly if rounding would take it past the limit on resizing.
+fn shown_radius(sketch: Sketch, radius: F64, places: Int) -> Text {
+  short = rounded(radius, places)
+  shown = short.to_float() else panic("a radius is a number")
+  if sketch.allows(radius) and not sketch.allows(shown) { radius.without_exponent() } else { short }
 }
 
 fn names(sketches: [Sketch], pair: Pair) -> Text {

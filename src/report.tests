@@ -34,3 +34,14 @@ test "a pinned circle reads back exactly, and a free one to seven digits" (
   expect (again.circle.center - circle.center).max_abs_component() <= error
   expect (again.circle.radius - radius).abs() <= error
 }
+
+test "a radius that's at its limit isn't rounded past it" (seed: u32, has_grown: Bool) {
+  var rng = random.new(seed)
+  drawn = F64(10).pow(20.0 * rng.float() - 10.0)
+  sketch = Sketch { name: "a", circle: Circle(0.0, 0.0, drawn) }
+  radius = if has_grown { drawn * 10.0 } else { drawn / 10.0 }
+  [again] = layout.parse(circle_line(sketch, Circle(0.0, 0.0, radius), 0.5 * radius)).sketches
+    else panic("it's one circle")
+  expect drawn / 10.0 <= again.circle.radius <= drawn * 10.0
+  expect (again.circle.radius - radius).abs() <= 1e-6 * radius
+}
