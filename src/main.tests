@@ -219,6 +219,28 @@ test "an option that's out of range is refused" with scenarios {
   })
 }
 
+const exact_gasket = """
+  circle a -15 0 15 pinned
+  circle b 15 0 15 pinned
+  circle c 0 20 10 pinned
+  circle d 0 8 2
+
+  """
+
+test "a tolerance below 1e-12 is refused, with no report and no file" with scenarios {
+  with_layout(exact_gasket + "touch d a b c", () => {
+    outcome = run_lace("in --tolerance {each("9e-13", "1e-16", "0")}")
+    expect outcome.exit_code == 2 and outcome.stdout == "" and outcome.stderr.contains("1e-12")
+    expect read_file("circles.svg") is none and read_file_bytes("lace.ppm") is none
+  })
+}
+
+test "a tolerance of 1e-12 is accepted" with scenarios {
+  with_layout(exact_gasket + "touch d a b c", () => {
+    expect run_lace("in --tolerance 1e-12") == CommandResult { stdout: exact_gasket }
+  })
+}
+
 test "an option at the end of its range is accepted" with scenarios {
   option = each(
     "--size 1",
