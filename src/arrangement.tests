@@ -205,6 +205,11 @@ test "the examples meet all their contacts, close to where they were sketched" {
   }
 }
 
+test "the examples meet all their contacts at any tolerance that's accepted" (accepted: Tolerance) {
+  adjusted = arrange(parse(each(gasket, flower, doily)), accepted)
+  expect adjusted.unmet.is_empty() and adjusted.overlaps.is_empty()
+}
+
 test "a mistaken contact across the doily is listed, and doesn't shrink a circle to a speck" {
   adjusted = arranged(doily + "touch CD EA")
   expect adjusted.unmet == [Pair { first: 10, second: 14 }]
