@@ -3,8 +3,9 @@ import vectors { Vec2, vec2 }
 
 pub type Point = Vec2<F64>
 
-// How far two circles may be from an exact touch, as a fraction of the smaller one's radius.
-pub type Tolerance = F64 where 0.0 < it < 1.0, "must be above 0 and below 1"
+// How far two circles may be from an exact touch, as a fraction of the smaller one's radius. Any
+// finer, and rounding alone would make good contacts look unmet.
+pub type Tolerance = F64 where 1e-12 <= it < 1.0, "must be at least 1e-12 and below 1"
 
 pub data Circle { center: Point, radius: F64 }
 
