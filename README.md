@@ -29,13 +29,21 @@ Declare a circle before you name it in a contact. Every gap that touching circle
 an ivory pearl: a round one between three circles, and usually a frilled one between more. Each
 circle has an ink, and the pearls' reflections are dyed by the circles that they pass through.
 
+A free circle's radius stays from a tenth of its sketched radius to ten times it. A contact that isn't
+met within that limit is given up and listed. If one that you meant is listed, sketch the circle nearer
+its intended size, and near the circles that it should touch. A circle that can't get clear of the
+others within the limit is moved out to the right of them all.
+
+Radii some 1e12 times apart are accepted, but a gap can then pass for a touch, and the report may not
+paste back. Hundreds of circles with impossible contacts may take minutes.
+
 ## Options
 
 | Option | Default | Meaning |
 |-|-|-|
 | `--print PATH` | lace.ppm | Where to save the print. |
 | `--diagram PATH` | circles.svg | Where to save the diagram. |
-| `--tolerance N` | 0.001 | The gap or overlap allowed, as a fraction of the smaller radius. |
+| `--tolerance N` | 0.001 | The gap or overlap allowed, as a fraction of the smaller radius. At least 1e-12, and below 1. |
 | `--size N` | 1600 | The print's width and height in pixels. |
 | `--center X Y`, `--zoom N` | the whole lace | Where to look, and how closely. |
 | `--max-reflections N` | 10000 | When to give up on a pixel, and leave it ivory. |
@@ -62,6 +70,8 @@ Each point ends with where its proof stops.
   made from that one result. Understanding the layout's text and the command line is only tested.
 - **A pinned circle keeps exactly its center and its size** in that result. Writing its numbers and
   drawing it are only tested.
+- **No circle is more than ten times larger or smaller than you sketched it** in that result. Writing
+  its radius and drawing it are only tested, and so is that a contact within the limit gets met.
 - **The report lists just the requested pairs that don't touch, and just the pairs that overlap.**
   It has a line for each of those and for each circle, and a run puts nothing else on standard output.
   The circles were settled only for contacts that they meet. The distance between two circles, what
@@ -91,9 +101,10 @@ about the computer's rounded numbers, and not exact geometry.
 ## What's only tested
 
 - All that's named as such above.
-- That contacts get met, and that free circles are pushed apart. The search starts from your sketch,
-  so it can miss an arrangement that's far from it, or now and then one whose sizes differ
-  enormously. It then lists the contacts that it gave up.
+- That contacts get met, and that free circles get clear, so that the size limit doesn't cost a print.
+  The search starts from your sketch, so it can miss an arrangement that's far from it or close to the
+  size limit, or now and then one whose sizes differ enormously. It then lists the contacts that it
+  gave up.
 - That the closest contact wins a conflict, that the listed circles still touch when they're pasted
   back, and that the default view holds the whole lace.
 - The print's look. Whole prints are compared, byte for byte, with a plain version in many views and
