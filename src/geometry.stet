@@ -82,7 +82,11 @@ pub fn pairs_where(circles: [Circle], is_wanted: fn(Circle, Circle) -> Bool) -> 
   var pairs = List<Pair>()
   for first, circle in circles {
     invariant is_in_order(pairs) and every pair in pairs { pair.first < first }
-    invariant every pair in pairs { pair.second < circles.size }
+    invariant every pair in pairs {
+      pair.first < pair.second < circles.size
+        and is_wanted(circles[pair.first], circles[pair.second])
+    }
+
     invariant every j in 0..circles.size {
       every i in 0..min(j, first) {
         if is_wanted(circles[i], circles[j]) { pairs.has(Pair { first: i, second: j }) }
@@ -90,7 +94,12 @@ pub fn pairs_where(circles: [Circle], is_wanted: fn(Circle, Circle) -> Bool) -> 
     }
 
     for second in first + 1..circles.size {
-      invariant is_in_order(pairs) and every pair in pairs { pair.second < circles.size }
+      invariant is_in_order(pairs)
+      invariant every pair in pairs {
+        pair.first < pair.second < circles.size
+          and is_wanted(circles[pair.first], circles[pair.second])
+      }
+
       invariant every j in 0..circles.size {
         every i in 0..j {
           if (i < first or (i == first and j < second)) and is_wanted(circles[i], circles[j]) {
