@@ -23,6 +23,9 @@ pub fn report(sketches: [Sketch], arrangement: Arrangement, tolerance: Tolerance
   allowance = least_allowance(circles, tolerance)
   var text = ""
   for index, sketch in sketches { text += circle_line(sketch, circles[index], allowance) }
+  prove text == range_list(0, sketches.size)
+    .flat_map(i => circle_line(sketches[i], circles[i], allowance).bytes)
+
   for pair in arrangement.unmet {
     text += "unmet contact: {names(sketches, pair)} {fault(circles, pair)}\n"
   }
