@@ -1,10 +1,7 @@
 # Notes
 
 ## Open questions
-- Should a contact be met by any means that stay within the size limit? Here the search doesn't go
-  looking along the limit, so it can list a contact that could just be met there. One that did look
-  met 7 of the doily's 12 drastic contacts, each with a circle resized about tenfold and nothing
-  listed.
+None.
 
 ## Rules that must always hold
 1. A circle that I pinned keeps exactly its center and its size.
@@ -16,6 +13,11 @@
    reaches the limit on reflections. Its color comes from its own reflections.
 6. My layout file is never overwritten, even through a link.
 7. No circle comes out more than ten times larger or smaller than I sketched it.
+8. Laid over one another in their inks, on my paper, the plates give exactly the print, and no pixel
+   is black on two plates.
+9. Each plate's line gives exactly its number of black pixels.
+10. A layout with no `ink` or `paper` line, run without `--plates`, keeps the report and the pictures
+    that it had before there were inks, byte for byte.
 
 ## Other rules
 - Free circles that overlap are pushed apart, even if they weren't asked to touch. A circle inside
@@ -23,6 +25,7 @@
 - A circle that can't get clear within the size limit is wedged, and starts again to the right of all
   the others, so the limit never costs a print.
 - A circle that would resize too much to meet a contact or get clear moves instead, if it can.
+- The search doesn't look along the size limit, so it can list a contact that could just be met there.
 - When contacts conflict, those sketched closest to touching win. One that's given up has no effect
   on the circles: they come out as if only the others that were kept had been asked for. It isn't
   listed if its circles come to touch anyway. Deleting it from the layout may now and then change
@@ -32,12 +35,18 @@
 - The report gives a pinned circle exactly, and a free one to at least seven digits, with as many more
   as the tolerance needs, so that its line can be pasted back and pinned. A radius is given exactly
   if rounding would take it past the size limit.
-- A run that's interrupted leaves any earlier print as it was, and may leave a hidden partial file
-  beside it until that print is next saved.
-- An overlap still saves the diagram, and leaves any earlier print as it was.
-- The print and the diagram can't be the same file.
+- A run that's interrupted leaves the print or plate that it was saving as it was, and may leave a
+  hidden partial file beside it until that picture is next saved.
+- An overlap still saves the diagram, and leaves any earlier print and plates as they were.
+- The diagram is saved first, then the print, and then the plates in the order of the `ink` lines. A
+  run that stops partway keeps those that it saved, so only a run that gives plate lines leaves a
+  matching set. The plate of an ink that's no longer in the layout isn't removed.
+- No two of the layout, the diagram, the print and the plates can be the same file. Two names for a
+  file that doesn't exist yet are refused only once the first has been saved.
+- A plate whose name is a link is saved where the link leads, as the print is.
 - A pair that was asked to touch and overlaps instead is listed both as unmet and as an overlap.
-- Inks go to the circles in the layout's order, and repeat after seven.
+- A circle with no ink takes one of seven colors by its place among all the circles, inked or not.
+- Naming a circle twice on one `ink` line inks it twice, which is a mistake.
 - The same layout and options always give the same pictures.
 - Coordinates are within ±1e12, radii are from 1e-12 to 1e12, and a coordinate is at most 1e9 times
   its circle's radius, so that floating point can cope. `--zoom` is from 1e-9 to 1e9, and `--size`
