@@ -46,6 +46,16 @@ test "a mistake is reported with its line" {
     ("touch a", Problem.too_few_names(2)),
     ("ring a b", Problem.too_few_names(3)),
     ("touch a a", Problem.touches_itself("a")),
+    ("ink", Problem.incomplete_ink),
+    ("ink red #ff0000", Problem.incomplete_ink),
+    ("ink red a", Problem.incomplete_ink),
+    ("ink red a b", Problem.bad_color("a")),
+    ("ink Red #ff0000 a", Problem.bad_ink_name("Red")),
+    ("ink ../red #ff0000 a", Problem.bad_ink_name("../red")),
+    ("ink red #ff0000 a d", Problem.unknown_circle("d")),
+    ("ink red #ff0000 a b a", Problem.inked_twice("a")),
+    ("paper", Problem.not_one_color),
+    ("paper #ffffff a", Problem.not_one_color),
   )
   _ = parse(three_circles + line) catch mistake {
     expect mistake == Mistake { line_number: 4, problem }
@@ -99,4 +109,49 @@ test "the contacts that are read are just those that were written" (statements: 
 test "numbers are accepted right up to their limits" {
   (x, y, radius) = each((1e12, -1e12, 1e12), (0.0, 0.0, 1e-12), (-1e9, 1e9, 1.0))
   expect parse("circle a {x} {y} {radius}").sketches[0].circle == Circle(x, y, radius)
+}
+
+test "inks are read in order, with their circles, and may share a color" {
+  layout = parse(three_circles + "ink ochre-2 #D9a520 c a\npaper #f6ECdc\nink - #d9a520 b")
+  ochre = colors.rgb(0xd9, 0xa5, 0x20)
+  expect layout.inks == [Ink { name: "ochre-2", color: ochre }, Ink { name: "-", color: ochre }]
+  expect layout.sketches.map(sketch => sketch.ink) == [some(0), some(1), some(0)]
+  expect layout.paper == colors.rgb(0xf6, 0xec, 0xdc)
+}
+
+test "a line that clashes with an earlier one, or inks a later circle, is a mistake" {
+  (line, problem) = each(
+    ("ink red #00ff00 b", Problem.repeated_ink("red")),
+    ("ink blue #0000ff b a", Problem.inked_twice("a")),
+    ("ink blue #0000ff d\ncircle d 9 9 1", Problem.unknown_circle("d")),
+    ("paper #ffffff", Problem.repeated_paper),
+  )
+  _ = parse(three_circles + "ink red #ff0000 a\npaper #ffffff\n" + line) catch mistake {
+    expect mistake == Mistake { line_number: 6, problem }
+    return
+  }
+
+  panic("the line was accepted")
+}
+
+test "an ink's name has only a to z, 0 to 9 and hyphens" {
+  for code in 0..256 {
+    name = "a{Char(u8(code))}"
+    is_accepted = (parse_ink_name(name) == name) catch _ { false }
+    expect is_accepted == "abcdefghijklmnopqrstuvwxyz0123456789-".bytes.has(u8(code))
+  }
+}
+
+test "a color is # and six hex digits, and nothing else" {
+  word = each("#fff", "#ffff", "#fffff", "#fffffff", "#ffffff80", "ffffff", "magenta", "#fffffé")
+  expect parse_color(word) fails :bad_color(_)
+}
+
+test "each of a color's digits may be any hex digit, in either case" {
+  position = each(0..6)
+  for code in 0..256 {
+    word = "#{"0".repeat(position)}{Char(u8(code))}{"0".repeat(5 - position)}"
+    is_accepted = (parse_color(word).alpha() == 255) catch _ { false }
+    expect is_accepted == "0123456789abcdefABCDEF".bytes.has(u8(code))
+  }
 }
