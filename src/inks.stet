@@ -1,11 +1,15 @@
 // The print's colors, and how a sequence of reflections chooses among them.
 import colors { Color }
 import vectors { Vec3, vec3 }
+import ./layout { Layout }
 
 // Red, green and blue in linear light, where colors mix properly.
 pub type Light = Vec3<F64>
 
-const palette = ["#e8506e", "#f5b841", "#2fb8ac", "#5b7fe8", "#f2824a", "#a86fdb", "#8cc765"]
+// A picture's colors. There's an ink for each circle.
+pub data Palette<T> { inks: List<T>, paper: T }
+
+const default_inks = ["#e8506e", "#f5b841", "#2fb8ac", "#5b7fe8", "#f2824a", "#a86fdb", "#8cc765"]
 
 // The share of a color that comes from the latest reflection. The rest is from the earlier ones.
 const latest_share = 0.7
@@ -17,11 +21,30 @@ const tint_on_ink = 0.14
 // After this many reflections, the backdrop is half paper and half ink.
 const half_soaked_after = 24.0
 
-pub const paper = named("#141a33")
-pub const ivory = named("#f6ecdc")
+pub const default_paper = named("#141a33")
+pub const ivory = to_light(named("#f6ecdc"))
 
-fn named(name: Str) -> Light {
-  to_light(colors.parse(name) else panic("{name} isn't a color"))
+fn named(name: Str) -> Color { colors.parse(name) else panic("{name} isn't a color") }
+
+pub fn chosen_palette(layout: Layout) -> Palette<Color> {
+  // Each circle has the ink that it was given, or else the one for its place in the layout.
+  claim result.inks.size == layout.sketches.size and every index, sketch in layout.sketches {
+    result.inks[index]
+      == if sketch.ink is some(ink) { layout.inks[ink].color } else { default_ink(index) }
+  }
+
+  claim result.paper == (layout.paper else default_paper)
+
+  inks = List.filled_by(layout.sketches.size, index => {
+    ink = layout.sketches[index].ink else return default_ink(index)
+    layout.inks[ink].color
+  })
+
+  Palette { inks, paper: layout.paper else default_paper }
+}
+
+pub fn in_light(palette: Palette<Color>) -> Palette<Light> {
+  Palette { inks: palette.inks.map(to_light), paper: to_light(palette.paper) }
 }
 
 fn to_light(color: Color) -> Light {
@@ -35,8 +58,8 @@ fn to_byte(channel: F64) -> u8 {
   u8((255.0 * colors.linear_to_srgb(channel)).round().to_int_clamped(0, 255))
 }
 
-// Returns the ink of the circle at this position in the layout.
-pub fn ink_for(index: Size) -> Light { named(palette[index % palette.size]) }
+// Returns the color of the circle at this position in the layout, if it's given no ink.
+pub fn default_ink(index: Size) -> Color { named(default_inks[index % default_inks.size]) }
 
 // A pearl is dyed by its address, and every other facet is tinted by the reflections that follow.
 pub fn pearl_color(inks: [Light], address: [Size], facet: [Size]) -> Light {
@@ -46,9 +69,10 @@ pub fn pearl_color(inks: [Light], address: [Size], facet: [Size]) -> Light {
 }
 
 // Around the lace, the paper takes up more ink with each reflection.
-pub fn backdrop_color(inks: [Light], sequence: [Size]) -> Light {
+pub fn backdrop_color(palette: Palette<Light>, sequence: [Size]) -> Light {
   soaked = F64(sequence.size) / (F64(sequence.size) + half_soaked_after)
-  paper.mix(dye(inks, sequence), if sequence.size % 2 == 0 { soaked / 4.0 } else { soaked })
+  share = if sequence.size % 2 == 0 { soaked / 4.0 } else { soaked }
+  palette.paper.mix(dye(palette.inks, sequence), share)
 }
 
 // Mixes in the ink of each mirror in turn. With no reflections, the result is undyed ivory.
@@ -71,8 +95,17 @@ test "the order of the reflections matters, and the latest counts most" {
 }
 
 test "seven inks go to the circles in turn" (index: u16) {
-  expect to_bytes(ink_for(0)) == [0xe8, 0x50, 0x6e] and ink_for(Int(index) + 7) == ink_for(index)
-  for step in 1..7 { expect ink_for(Int(index) + step) != ink_for(index) }
+  expect default_ink(0) == colors.rgb(0xe8, 0x50, 0x6e)
+  expect default_ink(Int(index) + 7) == default_ink(index)
+  for step in 1..7 { expect default_ink(Int(index) + step) != default_ink(index) }
+}
+
+test "a circle with no ink keeps the color of its place, whichever others are inked" {
+  circles = "circle a 0 0 1\ncircle b 3 0 1\ncircle c 6 0 1\n"
+  expect chosen_palette(layout.parse(circles + "ink night #010203 b")) == Palette {
+    inks: [colors.rgb(0xe8, 0x50, 0x6e), colors.rgb(1, 2, 3), colors.rgb(0x2f, 0xb8, 0xac)],
+    paper: colors.rgb(0x14, 0x1a, 0x33),
+  }
 }
 
 test "a pearl takes its address's dye, tinted in every other facet" {
@@ -84,8 +117,10 @@ test "a pearl takes its address's dye, tinted in every other facet" {
 }
 
 test "the paper takes up more ink with each reflection, in stripes" {
-  inks = [vec3(1.0, 0.0, 0.0), vec3(0.0, 1.0, 0.0)]
-  expect backdrop_color(inks, []) == paper
-  expect (backdrop_color(inks, [1]) - paper.mix(inks[1], 1.0 / 25.0)).length() < 1e-9
-  expect (backdrop_color(inks, [1, 0]) - paper.mix(vec3(0.7, 0.3, 0.0), 1.0 / 52.0)).length() < 1e-9
+  (red, green, paper) = (vec3(1.0, 0.0, 0.0), vec3(0.0, 1.0, 0.0), vec3(0.1, 0.2, 0.3))
+  palette = Palette { inks: [red, green], paper }
+  expect backdrop_color(palette, []) == paper
+  expect (backdrop_color(palette, [1]) - paper.mix(green, 1.0 / 25.0)).length() < 1e-9
+  expect (backdrop_color(palette, [1, 0]) - paper.mix(vec3(0.7, 0.3, 0.0), 1.0 / 52.0)).length()
+    < 1e-9
 }

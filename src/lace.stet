@@ -4,7 +4,7 @@ import vectors { Vec3, vec2 }
 import ./frame { Frame }
 import ./gaps { Gaps }
 import ./geometry { Point }
-import ./inks { Light, backdrop_color, ivory, pearl_color, to_bytes }
+import ./inks { Light, Palette, backdrop_color, ivory, pearl_color, to_bytes }
 import ./mirrors { Escape, Mirrors, escape_after, reflections }
 import ./pearls
 
@@ -29,7 +29,7 @@ pub type ReflectionLimit = Int where 1 <= it <= 1_000_000
 
 pub data Lace {
   mirrors: Mirrors,
-  inks: List<Light>,  // There's one for each mirror.
+  palette: Palette<Light>,
   frame: Frame,
   size: Pixels,
   max_reflections: ReflectionLimit,
@@ -121,10 +121,10 @@ fn Lace.shade(self, gaps: Gaps, escape: Escape, sequence: [Size]) -> Sample {
   pixel_width = escape.magnification * @frame.width / F64(@size)
   depth = pearls.depth(@mirrors.circles, gap.walls, escape.point) / pixel_width
   if address.is_empty() and not gap.is_closed {
-    return :backdrop(backdrop_color(@inks, facet), depth)
+    return :backdrop(backdrop_color(@palette, facet), depth)
   }
 
-  :pearl(pearl_color(@inks, address, facet), depth)
+  :pearl(pearl_color(@palette.inks, address, facet), depth)
 }
 
 fn Lace.escape_from(self, position: Point, edit sequence: List<Size>) -> Escape? {

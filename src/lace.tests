@@ -1,13 +1,15 @@
 import random
 import ./geometry { Circle }
-import ./inks { ink_for, paper }
+import ./inks { default_ink, default_paper, in_light }
 
 const size = 100
 const header = "P6\n100 100\n255\n"
+const paper: [u8; 3] = [0x14, 0x1a, 0x33]
 
 fn lace_of(circles: [Circle], frame: Frame) -> Lace {
   mirrors = Mirrors.of(circles, 0.001) else panic("they overlap")
-  Lace { mirrors, inks: List.filled_by(circles.size, ink_for), frame, size, max_reflections: 500 }
+  palette = Palette { inks: List.filled_by(circles.size, default_ink), paper: default_paper }
+  Lace { mirrors, palette: in_light(palette), frame, size, max_reflections: 500 }
 }
 
 fn Lace.ppm(self) -> List<u8> {
@@ -26,8 +28,8 @@ fn color_at(ppm: [u8], x: Int, y: Int) -> [u8; 3] {
 test "a lone mirror shows where it was placed, on bare paper" {
   ppm = print_of([Circle(1.0, 1.0, 0.5)], Frame { center: vec2(0.0, 0.0), width: 4.0 })
   expect ppm.starts_with(header) and ppm.size == header.size + 3 * size * size
-  expect color_at(ppm, 75, 25) != to_bytes(paper)
-  for (x, y) in [(25, 25), (25, 75), (75, 75)] { expect color_at(ppm, x, y) == to_bytes(paper) }
+  expect color_at(ppm, 75, 25) != paper
+  for (x, y) in [(25, 25), (25, 75), (75, 75)] { expect color_at(ppm, x, y) == paper }
 }
 
 // Four mirrors around a fifth. The lace fills the unit circle.
@@ -81,10 +83,10 @@ fn plain_sample(lace: Lace, gaps: Gaps, across: F64, down: F64) -> Sample {
 
   depth = pearls.depth(circles, gap.walls, vec2(x, y)) / magnification / pixel_width
   if gap.is_closed or not address.is_empty() {
-    return :pearl(pearl_color(lace.inks, address, facet), depth)
+    return :pearl(pearl_color(lace.palette.inks, address, facet), depth)
   }
 
-  :backdrop(backdrop_color(lace.inks, sequence), depth)
+  :backdrop(backdrop_color(lace.palette, sequence), depth)
 }
 
 fn plain_pixel(lace: Lace, gaps: Gaps, x: Int, y: Int) -> [u8; 3] {

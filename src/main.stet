@@ -7,7 +7,7 @@ import ./arrangement { arrange }
 import ./diagram { diagram }
 import ./frame { Frame }
 import ./geometry { Circle, Tolerance }
-import ./inks { ink_for }
+import ./inks { chosen_palette, in_light }
 import ./lace { Lace, Pixels, ReflectionLimit }
 import ./layout { Coordinate, Layout }
 import ./mirrors { Mirrors, are_apart }
@@ -160,13 +160,14 @@ fn run(options: Options) {
     save_diagram returned _ and io.write_stdout returned _ and save_print returned _
   }
 
-  // The print has the size, the view and the limit that were asked for, and each circle's own ink.
+  // The print has the size, the view and the limit that were asked for, and the layout's colors.
   claim before save_print(_, print) {
     print.size == options.size
       and print.max_reflections == options.max_reflections
       and identical(print.frame, chosen_frame(options, print.mirrors.circles))
-      and print.inks.size == print.mirrors.circles.size
-      and every index, ink in print.inks { identical(ink, ink_for(index)) }
+      and last read_layout returned rough
+      and rough.sketches.size == print.mirrors.circles.size
+      and identical(print.palette, in_light(chosen_palette(rough)))
   }
 
   claim never uses files except [files.read, save_diagram, save_print]
@@ -193,7 +194,7 @@ fn run(options: Options) {
 
   save_print(print_path, Lace {
     mirrors,
-    inks: List.filled_by(rough.sketches.size, ink_for),
+    palette: in_light(chosen_palette(rough)),
     frame: chosen_frame(options, adjusted.circles),
     size: options.size,
     max_reflections: options.max_reflections,

@@ -325,11 +325,44 @@ test "the limit is 10,000 reflections unless another is asked for" with scenario
 }
 
 test "a pixel's color tells which mirrors it passed through, and in what order" with scenarios {
-  palette = [inks.ink_for(0), inks.ink_for(1)]
+  palette = in_light(chosen_palette(layout.parse(two_mirrors)))
   with_layout(two_mirrors, () => {
     expect color_at_reciprocal(2) == inks.to_bytes(inks.backdrop_color(palette, [1, 0]))
     expect color_at_reciprocal(3) == inks.to_bytes(inks.backdrop_color(palette, [1, 0, 1]))
     expect color_at_reciprocal(-3) == inks.to_bytes(inks.backdrop_color(palette, [0, 1, 0]))
+  })
+}
+
+const touching_gasket = exact_gasket + "touch d a b c\n"
+
+test "inks and paper change the print, but not the report or the diagram" with scenarios {
+  with_layout(touching_gasket, () => {
+    expect run_lace("in") == CommandResult { stdout: exact_gasket }
+    (svg, ppm) = (read_file("circles.svg"), read_file_bytes("lace.ppm"))
+    write_file("in", touching_gasket + "ink madder #b8323c d\npaper #F6ECDC\n")
+    expect run_lace("in") == CommandResult { stdout: exact_gasket }
+    expect read_file("circles.svg") == svg and read_file_bytes("lace.ppm") != ppm
+  })
+}
+
+test "the glossy print has my paper, and the same ivory" with scenarios {
+  with_layout(two_mirrors + "\nink night #010203 a b\npaper #A0b1C2", () => {
+    expect colors_printed("in --center 0 50") == [[0xa0, 0xb1, 0xc2]]
+    expect color_at_reciprocal(3, "--max-reflections 2") == ivory_bytes
+  })
+}
+
+test "an ink colors the glossy print just as a circle's place would have" with scenarios {
+  with_layout(two_mirrors, () => {
+    (right, left) = (color_at_reciprocal(3), color_at_reciprocal(-3))
+    write_file("in", two_mirrors + "\nink second #f5b841 a\nink first #e8506e b")
+    expect color_at_reciprocal(3) == left and color_at_reciprocal(-3) == right and left != right
+  })
+}
+
+test "a circle that's inked twice is refused, with its line" with scenarios {
+  with_layout(touching_gasket + "ink madder #b8323c a d\nink indigo #1f3a5f b c d\n", () => {
+    expect run_lace("in") == refusal("line 7: 'd' already has an ink")
   })
 }
 
