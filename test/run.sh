@@ -35,6 +35,14 @@ test "$(wc -c < lace.ppm)" -eq $((17 + 1600 * 1600 * 3))
 expect_exit 0 "$PROGRAM" gasket --print again.ppm
 cmp lace.ppm again.ppm
 
+# With no inks, each example's report and pictures are as they were before there were inks.
+examples=$(dirname "$0")/../examples
+for example in gasket:1343882399 flower:2892780839 doily:2752927864; do
+  expect_exit 0 "$PROGRAM" "$examples/${example%:*}.lace" --size 400
+  cat out circles.svg lace.ppm | cksum > sum
+  expect_text sum "${example#*:} "
+done
+
 # No link on a real disk lets a picture replace the layout, or the print replace the diagram.
 cp gasket original
 ln -s gasket soft
