@@ -52,6 +52,8 @@ fn to_light(color: Color) -> Light {
   channels.map(channel => colors.srgb_to_linear(channel / 255.0))
 }
 
+pub fn exact_bytes(color: Color) -> [u8; 3] { [color.red(), color.green(), color.blue()] }
+
 pub fn to_bytes(light: Light) -> [u8; 3] { [to_byte(light.x), to_byte(light.y), to_byte(light.z)] }
 
 fn to_byte(channel: F64) -> u8 {

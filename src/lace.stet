@@ -1,10 +1,11 @@
 // The lace print, as a binary PPM.
+import colors { Color }
 import parallel
 import vectors { Vec3, vec2 }
 import ./frame { Frame }
-import ./gaps { Gaps }
+import ./gaps { Gap, Gaps }
 import ./geometry { Point }
-import ./inks { Light, Palette, backdrop_color, ivory, pearl_color, to_bytes }
+import ./inks { Light, Palette, backdrop_color, exact_bytes, ivory, pearl_color, to_bytes }
 import ./mirrors { Escape, Mirrors, escape_after, reflections }
 import ./pearls
 
@@ -16,7 +17,7 @@ const sidestep = vec2(0.001, 0.002)  // In pixels.
 // Only one band is in memory at a time, however large the print is.
 const rows_per_band = 64
 
-// Each pixel is sampled at the corners of a tilted square, which smooths edges at any angle.
+// A glossy pixel is sampled at the corners of a tilted square, which smooths edges at any angle.
 const sample_offsets = [
   vec2(0.125, 0.375),
   vec2(0.375, -0.125),
@@ -27,9 +28,12 @@ const sample_offsets = [
 pub type Pixels = Int where 1 <= it <= 1_000_000
 pub type ReflectionLimit = Int where 1 <= it <= 1_000_000
 
+// A flat print has only its palette's exact colors, with no shine, thread or blending.
+pub type Finish = glossy(Palette<Light>) | flat(Palette<Color>)
+
 pub data Lace {
   mirrors: Mirrors,
-  palette: Palette<Light>,
+  finish: Finish,
   frame: Frame,
   size: Pixels,
   max_reflections: ReflectionLimit,
@@ -68,22 +72,50 @@ fn Lace.row(self, gaps: Gaps, y: Int) -> List<u8> {
   for x in 0..Int(@size) {
     invariant bytes.size == 3 * x and every done in 0..x { @has_own_color(gaps, bytes, done, y) }
 
-    bytes.extend(to_bytes(@pixel(gaps, vec2(F64(x) + 0.5, F64(y) + 0.5), edit sequence)))
+    bytes.extend(@pixel(gaps, vec2(F64(x) + 0.5, F64(y) + 0.5), edit sequence))
   }
 
   bytes
 }
 
 // `sequence` is only scratch space, which saves allocating a list for each sample.
-fn Lace.pixel(self, gaps: Gaps, center: Point, edit sequence: List<Size>) -> Light {
-  claim identical(result, @own_color(gaps, center))
+fn Lace.pixel(self, gaps: Gaps, center: Point, edit sequence: List<Size>) -> [u8; 3] {
+  claim result == @own_color(gaps, center)
 
-  var samples = [Sample.trapped; 4]
-  for index, offset in sample_offsets {
-    samples[index] = @sample(gaps, center + offset, edit sequence)
+  match @finish {
+    :glossy(palette) => {
+      var samples = [Sample.trapped; 4]
+      for index, offset in sample_offsets {
+        samples[index] = @sample(palette, gaps, center + offset, edit sequence)
+      }
+
+      to_bytes(blend(samples))
+    }
+    :flat(palette) => {
+      escape = @land(center, edit sequence) else return exact_bytes(palette.paper)
+      circle = inking_circle(sequence, gaps.at(escape.point))
+      exact_bytes(if circle is some(index) { palette.inks[index] } else { palette.paper })
+    }
+  }
+}
+
+// Returns the circle whose ink a point takes in a flat print, or none if it's left bare. So a dyed
+// pearl is solid, and an ivory one is striped.
+fn inking_circle(sequence: [Size], gap: Gap) -> Size? {
+  // The last circle that isn't a wall gives the ink.
+  claim every step, circle in sequence {
+    if not gap.walls.has(circle) and every later in sequence[step + 1..] { gap.walls.has(later) } {
+      result == circle
+    }
   }
 
-  blend(samples)
+  // If they're all walls, the last does, but only in a closed gap and after an odd number.
+  claim if every circle in sequence { gap.walls.has(circle) } {
+    result == if gap.is_closed and sequence.size % 2 == 1 { sequence.last() } else { none }
+  }
+
+  if pearls.address(sequence, gap.walls).last() is some(circle) { return circle }
+  if gap.is_closed and sequence.size % 2 == 1 { sequence.last() } else { none }
 }
 
 fn blend(samples: [Sample; 4]) -> Light {
@@ -101,30 +133,44 @@ fn blend(samples: [Sample; 4]) -> Light {
   total.scale(1.0 / F64(samples.size))
 }
 
-fn Lace.sample(self, gaps: Gaps, position: Point, edit sequence: List<Size>) -> Sample {
-  claim identical(result, @own_sample(gaps, position))
+fn Lace.sample(
+  self,
+  palette: Palette<Light>,
+  gaps: Gaps,
+  position: Point,
+  edit sequence: List<Size>,
+) -> Sample {
+  claim identical(result, @own_sample(palette, gaps, position))
 
-  var escape = @escape_from(position, edit sequence) else return :trapped
-
-  // A mirror's exact center goes to infinity, where there's no depth to measure, so look beside it.
-  if not escape.point.is_finite() {
-    escape = @escape_from(position + sidestep, edit sequence) else return :trapped
-  }
-
-  @shade(gaps, escape, sequence)
+  escape = @land(position, edit sequence) else return :trapped
+  @shade(palette, gaps, escape, sequence)
 }
 
-fn Lace.shade(self, gaps: Gaps, escape: Escape, sequence: [Size]) -> Sample {
+fn Lace.shade(
+  self,
+  palette: Palette<Light>,
+  gaps: Gaps,
+  escape: Escape,
+  sequence: [Size],
+) -> Sample {
   gap = gaps.at(escape.point)
   address = pearls.address(sequence, gap.walls)
   facet = sequence[address.size..]
   pixel_width = escape.magnification * @frame.width / F64(@size)
   depth = pearls.depth(@mirrors.circles, gap.walls, escape.point) / pixel_width
   if address.is_empty() and not gap.is_closed {
-    return :backdrop(backdrop_color(@palette, facet), depth)
+    return :backdrop(backdrop_color(palette, facet), depth)
   }
 
-  :pearl(pearl_color(@palette.inks, address, facet), depth)
+  :pearl(pearl_color(palette.inks, address, facet), depth)
+}
+
+// A mirror's exact center goes to infinity, where there's no depth to measure, so look beside it.
+fn Lace.land(self, position: Point, edit sequence: List<Size>) -> Escape? {
+  claim identical(result, @own_landing(position).0) and sequence == @own_landing(position).1
+
+  escape = try @escape_from(position, edit sequence)
+  if escape.point.is_finite() { escape } else { @escape_from(position + sidestep, edit sequence) }
 }
 
 fn Lace.escape_from(self, position: Point, edit sequence: List<Size>) -> Escape? {
@@ -150,27 +196,41 @@ spec fn Lace.is_row(self, gaps: Gaps, row: [u8], y: Int) -> Bool {
 
 spec fn Lace.has_own_color(self, gaps: Gaps, row: [u8], x: Int, y: Int) -> Bool {
   0 <= x < @size and 0 <= y < @size and 3 * x + 3 <= row.size and {
-    [red, green, blue] = to_bytes(@own_color(gaps, vec2(F64(x) + 0.5, F64(y) + 0.5)))
+    [red, green, blue] = @own_color(gaps, vec2(F64(x) + 0.5, F64(y) + 0.5))
     row[3 * x] == red and row[3 * x + 1] == green and row[3 * x + 2] == blue
   }
 }
 
-spec fn Lace.own_color(self, gaps: Gaps, center: Point) -> Light {
-  blend([
-    @own_sample(gaps, center + sample_offsets[0]),
-    @own_sample(gaps, center + sample_offsets[1]),
-    @own_sample(gaps, center + sample_offsets[2]),
-    @own_sample(gaps, center + sample_offsets[3]),
-  ])
+spec fn Lace.own_color(self, gaps: Gaps, center: Point) -> [u8; 3] {
+  match @finish {
+    :glossy(palette) => to_bytes(blend([
+      @own_sample(palette, gaps, center + sample_offsets[0]),
+      @own_sample(palette, gaps, center + sample_offsets[1]),
+      @own_sample(palette, gaps, center + sample_offsets[2]),
+      @own_sample(palette, gaps, center + sample_offsets[3]),
+    ]))
+    :flat(palette) => {
+      circle = @own_circle(gaps, center) else return exact_bytes(palette.paper)
+      exact_bytes(palette.inks[circle])
+    }
+  }
 }
 
-spec fn Lace.own_sample(self, gaps: Gaps, position: Point) -> Sample {
-  (found, sequence) = @own_path(position)
+spec fn Lace.own_circle(self, gaps: Gaps, center: Point) -> Size? {
+  (found, sequence) = @own_landing(center)
+  escape = try found
+  inking_circle(sequence, gaps.at(escape.point))
+}
+
+spec fn Lace.own_sample(self, palette: Palette<Light>, gaps: Gaps, position: Point) -> Sample {
+  (found, sequence) = @own_landing(position)
   escape = found else return :trapped
-  if escape.point.is_finite() { return @shade(gaps, escape, sequence) }
-  (found_beside, sequence_beside) = @own_path(position + sidestep)
-  escape_beside = found_beside else return :trapped
-  @shade(gaps, escape_beside, sequence_beside)
+  @shade(palette, gaps, escape, sequence)
+}
+
+spec fn Lace.own_landing(self, position: Point) -> (Escape?, [Size]) {
+  is_at_infinity = @own_path(position).0 is some(escape) and not escape.point.is_finite()
+  @own_path(if is_at_infinity { position + sidestep } else { position })
 }
 
 spec fn Lace.own_path(self, position: Point) -> (Escape?, [Size]) {

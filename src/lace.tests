@@ -6,10 +6,18 @@ const size = 100
 const header = "P6\n100 100\n255\n"
 const paper: [u8; 3] = [0x14, 0x1a, 0x33]
 
+fn palette_for(circles: [Circle]) -> Palette<Color> {
+  Palette { inks: List.filled_by(circles.size, default_ink), paper: default_paper }
+}
+
 fn lace_of(circles: [Circle], frame: Frame) -> Lace {
   mirrors = Mirrors.of(circles, 0.001) else panic("they overlap")
-  palette = Palette { inks: List.filled_by(circles.size, default_ink), paper: default_paper }
-  Lace { mirrors, palette: in_light(palette), frame, size, max_reflections: 500 }
+  finish = Finish.glossy(in_light(palette_for(circles)))
+  Lace { mirrors, finish, frame, size, max_reflections: 500 }
+}
+
+fn flat_lace_of(circles: [Circle], frame: Frame) -> Lace {
+  Lace { ..lace_of(circles, frame), finish: :flat(palette_for(circles)) }
 }
 
 fn Lace.ppm(self) -> List<u8> {
@@ -57,9 +65,58 @@ test "a sample on a mirror's exact center leaves no blemish" {
   expect color_at(ppm, 49, 49)[0] > color_at(ppm, 50, 50)[0] > color_at(ppm, 51, 51)[0]
 }
 
+const close_up = 1e-6
+
+// Returns the flat print's color at one point of the plane.
+fn flat_color_at(
+  circles: [Circle],
+  point: Point,
+  max_reflections: ReflectionLimit = 500,
+) -> List<u8> {
+  lace = flat_lace_of(circles, Frame { center: point, width: close_up })
+  Lace { ..lace, size: 1, max_reflections }.ppm().last_items(3)
+}
+
+// This is in the gap between the flower's heart and its petals 1 and 4.
+const in_gap = vec2(0.55, 0.01)
+
+test "in a flat print, dyed pearls are solid and ivory ones are striped" {
+  (reflected_through, inked_by) = each<(List<Size>, Size?)>(
+    ([], none),
+    ([1], 1),
+    ([4, 1], none),
+    ([0, 4, 1], 1),
+    ([2], 2),
+    ([2, 1], 2),
+    ([2, 4, 1], 2),
+    ([1, 3, 0, 2, 4], 2),
+  )
+  var point = in_gap
+  for _, index in reverse reflected_through { point = flower[index].reflect(point) }
+  expected = if inked_by is some(index) { exact_bytes(default_ink(index)) } else { paper }
+  expect flat_color_at(flower, point) == expected[..]
+}
+
+test "around the lace, only a circle that isn't a wall inks a flat print" {
+  outside = vec2(5.0, 0.1)
+  expect flat_color_at(flower, flower[1].reflect(outside)) == paper[..]
+  expect flat_color_at(flower, flower[0].reflect(outside)) == exact_bytes(default_ink(0))[..]
+}
+
+test "a flat pixel that's given up is bare paper" {
+  point = flower[2].reflect(flower[1].reflect(in_gap))
+  expect flat_color_at(flower, point, 2) == exact_bytes(default_ink(2))[..]
+  expect flat_color_at(flower, point, 1) == paper[..]
+}
+
+test "a flat pixel on a mirror's exact center is followed from just beside it" {
+  expect flat_color_at(flower, flower[0].center) == exact_bytes(default_ink(0))[..]
+  expect flat_color_at(flower, flower[1].center) == paper[..]
+}
+
 // A plain version of the print, which follows each sample from scratch by arithmetic of its own.
 // It shares the gaps, the inks and the pearls' shape and shine, which have their own tests.
-fn plain_sample(lace: Lace, gaps: Gaps, across: F64, down: F64) -> Sample {
+fn plain_follow(lace: Lace, across: F64, down: F64) -> (Point, F64, List<Size>)? {
   circles = lace.mirrors.circles
   pixel_width = lace.frame.width / F64(lace.size)
   var x = lace.frame.center.x - lace.frame.width / 2.0 + across * pixel_width
@@ -71,27 +128,44 @@ fn plain_sample(lace: Lace, gaps: Gaps, across: F64, down: F64) -> Sample {
     (x, y) = (center.x + stretch * (x - center.x), center.y + stretch * (y - center.y))
     magnification *= stretch
     sequence.push(index)
-    if sequence.size > lace.max_reflections { return :trapped }
+    if sequence.size > lace.max_reflections { return none }
   }
 
-  gap = gaps.at(vec2(x, y))
+  (vec2(x, y), magnification, sequence)
+}
+
+fn plain_sample(lace: Lace, palette: Palette<Light>, gaps: Gaps, across: F64, down: F64) -> Sample {
+  (point, magnification, sequence) = plain_follow(lace, across, down) else return :trapped
+  gap = gaps.at(point)
   var address = copy sequence, facet = List<Size>()
   while address.last() is some(last) and gap.walls.has(last) {
     facet.insert(0, last)
     address.truncate(address.size - 1)
   }
 
-  depth = pearls.depth(circles, gap.walls, vec2(x, y)) / magnification / pixel_width
+  pixel_width = lace.frame.width / F64(lace.size)
+  depth = pearls.depth(lace.mirrors.circles, gap.walls, point) / magnification / pixel_width
   if gap.is_closed or not address.is_empty() {
-    return :pearl(pearl_color(lace.palette.inks, address, facet), depth)
+    return :pearl(pearl_color(palette.inks, address, facet), depth)
   }
 
-  :backdrop(backdrop_color(lace.palette, sequence), depth)
+  :backdrop(backdrop_color(palette, sequence), depth)
 }
 
-fn plain_pixel(lace: Lace, gaps: Gaps, x: Int, y: Int) -> [u8; 3] {
+fn plain_flat_color(lace: Lace, palette: Palette<Color>, gaps: Gaps, x: Int, y: Int) -> Color {
+  (point, _, sequence) = plain_follow(lace, F64(x) + 0.5, F64(y) + 0.5) else return palette.paper
+  gap = gaps.at(point)
+  for _, circle in reverse sequence {
+    if not gap.walls.has(circle) { return palette.inks[circle] }
+  }
+
+  if not gap.is_closed or sequence.size % 2 == 0 { return palette.paper }
+  palette.inks[sequence[sequence.size - 1]]
+}
+
+fn plain_glossy_pixel(lace: Lace, palette: Palette<Light>, gaps: Gaps, x: Int, y: Int) -> [u8; 3] {
   spots = [vec2(0.625, 0.875), vec2(0.875, 0.375), vec2(0.375, 0.125), vec2(0.125, 0.625)]
-  samples = spots.map(spot => plain_sample(lace, gaps, F64(x) + spot.x, F64(y) + spot.y))
+  samples = spots.map(spot => plain_sample(lace, palette, gaps, F64(x) + spot.x, F64(y) + spot.y))
   depths = samples.map(sample => if sample is :pearl(_, depth) { depth } else { 0.0 })
 
   // The spots are the corners of a square, so its diagonals give the slope in two directions.
@@ -114,7 +188,12 @@ fn expect_plain(lace: Lace) {
   gaps = Gaps.between(lace.mirrors)
   var expected = copy "P6\n{lace.size} {lace.size}\n255\n".bytes
   for y in 0..Int(lace.size) {
-    for x in 0..Int(lace.size) { expected.extend(plain_pixel(lace, gaps, x, y)) }
+    for x in 0..Int(lace.size) {
+      expected.extend(match lace.finish {
+        :glossy(palette) => plain_glossy_pixel(lace, palette, gaps, x, y)
+        :flat(palette) => exact_bytes(plain_flat_color(lace, palette, gaps, x, y))
+      })
+    }
   }
 
   ppm = lace.ppm()
@@ -136,7 +215,8 @@ fn scenes() -> List<List<Circle>> {
 
 test "every pixel matches the plain version, however the rows fall into bands" {
   frame = Frame { center: vec2(0.013, -0.027), width: 2.3 }
-  expect_plain(Lace { ..lace_of(flower, frame), size: each(1, 64, 65, 129) })
+  lace = each(lace_of(flower, frame), flat_lace_of(flower, frame))
+  expect_plain(Lace { ..lace, size: each(1, 64, 65, 129) })
 }
 
 test "every pixel matches the plain version, in any view and at any limit" (seed: u32) {
@@ -145,5 +225,7 @@ test "every pixel matches the plain version, in any view and at any limit" (seed
   center = vec2(2.0 * rng.float() - 1.0, 2.0 * rng.float() - 1.0)
   frame = Frame { center, width: F64(10).pow(0.6 - 2.5 * rng.float()) }
   limit = rng.choice([1, 2, 3, 5, 500]) else panic("there are limits")
-  expect_plain(Lace { ..lace_of(circles, frame), size: 1 + rng.below(12), max_reflections: limit })
+  for lace in [lace_of(circles, frame), flat_lace_of(circles, frame)] {
+    expect_plain(Lace { ..lace, size: 1 + rng.below(12), max_reflections: limit })
+  }
 }

@@ -8,7 +8,7 @@ import ./diagram { diagram }
 import ./frame { Frame }
 import ./geometry { Circle, Tolerance }
 import ./inks { chosen_palette, in_light }
-import ./lace { Lace, Pixels, ReflectionLimit }
+import ./lace { Finish, Lace, Pixels, ReflectionLimit }
 import ./layout { Coordinate, Layout }
 import ./mirrors { Mirrors, are_apart }
 import ./report { report }
@@ -167,7 +167,7 @@ fn run(options: Options) {
       and identical(print.frame, chosen_frame(options, print.mirrors.circles))
       and last read_layout returned rough
       and rough.sketches.size == print.mirrors.circles.size
-      and identical(print.palette, in_light(chosen_palette(rough)))
+      and identical(print.finish, Finish.glossy(in_light(chosen_palette(rough))))
   }
 
   claim never uses files except [files.read, save_diagram, save_print]
@@ -194,7 +194,7 @@ fn run(options: Options) {
 
   save_print(print_path, Lace {
     mirrors,
-    palette: in_light(chosen_palette(rough)),
+    finish: :glossy(in_light(chosen_palette(rough))),
     frame: chosen_frame(options, adjusted.circles),
     size: options.size,
     max_reflections: options.max_reflections,
