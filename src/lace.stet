@@ -42,23 +42,39 @@ pub data Lace {
 // Depths are in pixels.
 type Sample = trapped | backdrop(color: Light, depth: F64) | pearl(color: Light, depth: F64)
 
-pub fn Lace.write_ppm<E>(self, add: fn([u8]) fails E) {
+// Returns how many of the pixels are pure black, which on a plate is where the ink goes.
+pub fn Lace.write_ppm<E>(self, add: fn([u8]) fails E) -> Int {
   // Every row is written once, from the top down, and each of its pixels has its own color.
   claim if succeeds { write_row.calls.size == @size }
   claim before write_row(row, _) { @is_row(Gaps.between(@mirrors), row, write_row.calls.size) }
+  claim if succeeds { result == @black_above(Gaps.between(@mirrors), @size) }
 
   gaps = Gaps.between(@mirrors)
+  var black_count = 0
   add("P6\n{@size} {@size}\n255\n")
   for top in 0..Int(@size) by rows_per_band {
-    invariant write_row.calls.size == top
+    invariant write_row.calls.size == top and black_count == @black_above(gaps, top)
 
     rows = parallel.filled_by(min(rows_per_band, @size - top), offset => @row(gaps, top + offset))
     for offset, row in rows {
       invariant write_row.calls.size == top + offset
+      invariant black_count == @black_above(gaps, top + offset)
 
       write_row(row, add)
+      black_count += count_black(row)
     }
   }
+
+  black_count
+}
+
+fn count_black(row: [u8]) -> Int {
+  var count = 0
+  for x in 0..row.size / 3 {
+    if row[3 * x] == 0 and row[3 * x + 1] == 0 and row[3 * x + 2] == 0 { count += 1 }
+  }
+
+  count
 }
 
 // A claim can't name the calls of `add` itself.
@@ -201,7 +217,19 @@ spec fn Lace.has_own_color(self, gaps: Gaps, row: [u8], x: Int, y: Int) -> Bool 
   }
 }
 
-spec fn Lace.own_color(self, gaps: Gaps, center: Point) -> [u8; 3] {
+pub spec fn Lace.black_above(self, gaps: Gaps, bottom: Int) -> Int {
+  range_list(0, bottom).sum(y => @black_in_row(gaps, y))
+}
+
+spec fn Lace.black_in_row(self, gaps: Gaps, y: Int) -> Int {
+  range_list(0, @size).count(x => @is_black(gaps, vec2(F64(x) + 0.5, F64(y) + 0.5)))
+}
+
+pub spec fn Lace.is_black(self, gaps: Gaps, center: Point) -> Bool {
+  @own_color(gaps, center) == [0, 0, 0]
+}
+
+pub spec fn Lace.own_color(self, gaps: Gaps, center: Point) -> [u8; 3] {
   match @finish {
     :glossy(palette) => to_bytes(blend([
       @own_sample(palette, gaps, center + sample_offsets[0]),

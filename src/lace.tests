@@ -22,7 +22,7 @@ fn flat_lace_of(circles: [Circle], frame: Frame) -> Lace {
 
 fn Lace.ppm(self) -> List<u8> {
   var ppm = List<u8>()
-  @write_ppm(bytes => ppm.extend(bytes))
+  _ = @write_ppm(bytes => ppm.extend(bytes))
   ppm
 }
 

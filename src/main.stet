@@ -90,7 +90,7 @@ fn save_print(path: Path, print: Lace) {
     io.save_with returned _ and Lace.write_ppm.calls.size == 1 and Lace.write_ppm returned _
   }
 
-  io.save_with(path, add => print.write_ppm(add)) catch e { fail write_failed(e) }
+  io.save_with(path, add => { _ = print.write_ppm(add) }) catch e { fail write_failed(e) }
 }
 
 fn chosen_frame(options: Options, circles: [Circle]) -> Frame {
