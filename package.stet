@@ -3,4 +3,7 @@ stet 55 sha384:26ddffcae810c9e652173bd82c143449b901fbec22662ef3d37be99e9c436ea6b
 // All that this program may access. If its code needs more, stet check says what to add.
 limits src/main.stet
   may read $1
-  may edit $--diagram, $--print, circles.svg, lace.ppm
+  // A plate is beside its prefix, in any folder, and a limit has no way to name such a place. The
+  // claims in src/main.stet say which paths are saved.
+  may edit anything
+  only src/main may use files

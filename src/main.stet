@@ -1,4 +1,5 @@
-// The command: reads a layout of circles, adjusts them, and saves a diagram and a print.
+// The command: reads a layout of circles, adjusts them, and saves a diagram, a print and
+// any plates.
 import cli
 import io
 import system
@@ -6,18 +7,21 @@ import vectors { vec2 }
 import ./arrangement { arrange }
 import ./diagram { diagram }
 import ./frame { Frame }
+import ./gaps { Gaps }
 import ./geometry { Circle, Tolerance }
 import ./inks { chosen_palette, in_light }
 import ./lace { Finish, Lace, Pixels, ReflectionLimit }
-import ./layout { Coordinate, Layout }
+import ./layout { Coordinate, Ink, Layout }
 import ./mirrors { Mirrors, are_apart }
-import ./report { report }
+import ./plates { is_fully_inked, plate_for }
+import ./report { plate_lines, report }
 
 // Makes lace from circles that mirror one another.
 data Options {
   layout: cli.File,  // the circles, and which of them should touch
   print: cli.File?,  // where to save the print (default: lace.ppm)
   diagram: cli.File?,  // where to save the diagram (default: circles.svg)
+  plates: cli.File?,  // make the print flat, and save PREFIX-NAME.ppm for each ink
   tolerance: Tolerance = 0.001,  // the gap or overlap allowed, as a fraction of the smaller radius
   size: Pixels = 1600,  // the print's width and height in pixels
   center: (Coordinate, Coordinate)?,  // the point at the middle of the print
@@ -25,7 +29,9 @@ data Options {
   max_reflections: ReflectionLimit = 10_000,  // when to give up on a pixel that hasn't escaped
 }
 
-Options is cli.Cli { layout as "LAYOUT", center as "--center X Y" }
+Options is cli.Cli {
+  layout as "LAYOUT", plates as "--plates PREFIX", center as "--center X Y"
+}
 
 type Zoom = F64 where 1e-9 <= it <= 1e9, "must be from 1e-9 to 1e9"
 
@@ -37,16 +43,20 @@ table Cause    | exit_code: u8 {
 
 type Failure { cause: Cause, message: Text }
 
+type NamedFile { path: Path, role: Text }
+
 // Files change only by these two calls, and neither is given a path that leads to the layout.
 claim never uses files except [files.read, io.save, io.save_with]
 claim before io.save(path, _) { is_not_the_layout(path) }
 claim before io.save_with(path, _, _) { is_not_the_layout(path) }
 
-// Nor does the print replace the diagram. That's asked once the diagram exists.
-claim before io.save_with(print_path, _, _) {
-  after io.save(diagram_path, _) returned _ {
-    io.is_same_file(diagram_path, print_path) returned false
-  }
+// Nor does the print or a plate replace an earlier picture. That's asked once the picture exists.
+claim before io.save_with(path, _, _) {
+  after io.save(diagram_path, _) returned _ { io.is_same_file(diagram_path, path) returned false }
+}
+
+claim before io.save_with(path, _, _) {
+  after io.save_with(earlier, _, _) returned _ { io.is_same_file(earlier, path) returned false }
 }
 
 spec fn is_not_the_layout(path: Path) -> Bool {
@@ -72,9 +82,35 @@ fn read_layout(path: Path) -> Layout {
   rough
 }
 
-fn refuse_same_file(one: Path, other: Path, roles: Str) {
-  is_same = io.is_same_file(one, other) catch e { fail write_failed(e) }
-  if is_same { fail bad_input("{roles} can't be the same file") }
+fn refuse_uninked(rough: Layout) {
+  claim succeeds == is_fully_inked(rough)
+
+  if rough.sketches.first_where(sketch => sketch.ink is none) is some(sketch) {
+    fail bad_input("--plates needs an ink for every circle, and '{sketch.name}' has none")
+  }
+}
+
+// An ink's name can't change the folder. A link there is followed, as one at the print's path is.
+fn plate_file(prefix: Path, ink: Ink) -> NamedFile {
+  path: Path = "{prefix}-{ink.name}.ppm"
+  NamedFile { path: path.any_links(), role: "the {ink.name} plate" }
+}
+
+fn refuse_any_same_files(files: [NamedFile]) {
+  for index, file in files { refuse_same_file(files[..index], file) }
+}
+
+fn refuse_same_file(others: [NamedFile], file: NamedFile) {
+  for other in others {
+    is_same = io.is_same_file(other.path, file.path) catch e { fail write_failed(e) }
+    if is_same {
+      fail bad_input("{other.role} and {file.role} can't be the same file")
+    }
+  }
+}
+
+fn write_report(text: Str) {
+  io.write_stdout(text) catch e { fail write_failed(e) }
 }
 
 fn save_diagram(path: Path, svg: Str) {
@@ -83,14 +119,68 @@ fn save_diagram(path: Path, svg: Str) {
   io.save(path, svg) catch e { fail write_failed(e) }
 }
 
-fn save_print(path: Path, print: Lace) {
-  // The print that's given is the one that's written, once and to the end.
-  claim before Lace.write_ppm(written, _) { identical(written, print) }
+// Returns the number of black pixels.
+fn save_picture(path: Path, picture: Lace) -> Int {
+  claim before io.save_with(saved, _, _) { saved == path }
+
+  // The picture that's given is the one that's written, once and to the end.
+  claim before Lace.write_ppm(written, _) { identical(written, picture) }
   claim if succeeds {
     io.save_with returned _ and Lace.write_ppm.calls.size == 1 and Lace.write_ppm returned _
   }
 
-  io.save_with(path, add => { _ = print.write_ppm(add) }) catch e { fail write_failed(e) }
+  claim if succeeds {
+    result == picture.black_above(Gaps.between(picture.mirrors), picture.size)
+  }
+
+  var black_count = 0
+  io.save_with(path, add => { black_count = picture.write_ppm(add) }) catch e {
+    fail write_failed(e)
+  }
+
+  black_count
+}
+
+fn save_print(path: Path, print: Lace) {
+  claim before save_picture(saved, picture) { saved == path and identical(picture, print) }
+  claim if succeeds { save_picture returned _ }
+
+  _ = save_picture(path, print)
+}
+
+// Each plate is traced afresh, so that memory doesn't grow with the size or the number of inks.
+fn save_plates(files: [NamedFile], print: Lace, rough: Layout) -> List<Int> {
+  // Each ink's plate is saved in turn, and its own black pixels are counted.
+  claim before save_picture(path, picture) {
+    ink = save_picture.calls.size
+    ink < files.size
+      and path == files[ink].path
+      and identical(picture, plate_for(print, rough, ink))
+  }
+
+  claim if succeeds {
+    save_picture.calls.size == files.size and save_picture never failed
+  }
+
+  claim if succeeds {
+    result.size == files.size and every ink, black_count in result {
+      black_count
+        == plate_for(print, rough, ink).black_above(Gaps.between(print.mirrors), print.size)
+    }
+  }
+
+  var black_counts = List<Int>()
+  for index, file in files {
+    refuse_same_file(files[..index], file)
+    black_counts.push(save_picture(file.path, plate_for(print, rough, index)))
+  }
+
+  black_counts
+}
+
+fn chosen_finish(options: Options, rough: Layout) -> Finish {
+  palette = chosen_palette(rough)
+  if options.plates is none { :glossy(in_light(palette)) } else { :flat(palette) }
 }
 
 fn chosen_frame(options: Options, circles: [Circle]) -> Frame {
@@ -115,11 +205,17 @@ fn run(options: Options) {
   }
 
   claim before io.write_stdout(text) {
-    last arrange(rough, _) returned adjusted
-      and text == report(rough.sketches, adjusted, options.tolerance).bytes
+    if io.write_stdout never called {
+      last arrange(rough, _) returned adjusted
+        and text == report(rough.sketches, adjusted, options.tolerance).bytes
+    } else {
+      save_print returned _
+        and last save_plates(_, _, rough) returned black_counts
+        and text == plate_lines(rough.inks, black_counts, options.size).bytes
+    }
   }
 
-  claim io.write_stdout.calls.size <= 1
+  claim io.write_stdout.calls.size <= if options.plates is none { 1 } else { 2 }
   claim never uses Stdout except [io.write_stdout]
 
   // A print is made only of the adjusted circles, and only if none overlap beyond the tolerance.
@@ -146,8 +242,27 @@ fn run(options: Options) {
     if options.diagram is some(file) { path == file.path() }
   }
 
-  claim before io.save_with(path, _, _) {
+  claim before save_print(path, _) {
     if options.print is some(file) { path == file.path() }
+  }
+
+  // The plates are of the print that was saved, and each ink's goes to its own file.
+  claim save_print.calls.size <= 1 and save_plates.calls.size <= 1
+  claim before save_plates(files, print, rough) {
+    last save_print(_, saved) returned _
+      and identical(print, saved)
+      and last read_layout returned found
+      and identical(rough, found)
+      and options.plates is some(prefix)
+      and files.size == rough.inks.size
+      and every index, file in files {
+        file.path == plate_file(prefix.path(), rough.inks[index]).path
+      }
+  }
+
+  // With plates, nothing is saved or reported unless every circle has an ink.
+  claim before save_diagram(_, _) {
+    options.plates is none or (last read_layout returned rough and is_fully_inked(rough))
   }
 
   // Once the report is out, only an overlap keeps the print from being tried.
@@ -160,6 +275,10 @@ fn run(options: Options) {
     save_diagram returned _ and io.write_stdout returned _ and save_print returned _
   }
 
+  claim if succeeds and options.plates is not none {
+    save_plates returned _ and io.write_stdout.calls.size == 2 and io.write_stdout never failed
+  }
+
   // The print has the size, the view and the limit that were asked for, and the layout's colors.
   claim before save_print(_, print) {
     print.size == options.size
@@ -167,38 +286,52 @@ fn run(options: Options) {
       and identical(print.frame, chosen_frame(options, print.mirrors.circles))
       and last read_layout returned rough
       and rough.sketches.size == print.mirrors.circles.size
-      and identical(print.finish, Finish.glossy(in_light(chosen_palette(rough))))
+      and identical(print.finish, chosen_finish(options, rough))
   }
 
-  claim never uses files except [files.read, save_diagram, save_print]
+  claim never uses files except [files.read, save_diagram, save_print, save_plates]
 
   layout_path = options.layout.path()
   print_path: Path = options.print?.path() else "lace.ppm"
   diagram_path: Path = options.diagram?.path() else "circles.svg"
   rough = read_layout(layout_path)
-  refuse_same_file(layout_path, diagram_path, "the layout and the diagram")
-  refuse_same_file(layout_path, print_path, "the layout and the print")
-  refuse_same_file(diagram_path, print_path, "the diagram and the print")
+  var plate_files = List<NamedFile>()
+  if options.plates is some(prefix) {
+    refuse_uninked(rough)
+    plate_files = rough.inks.map(ink => plate_file(prefix.path(), ink))
+  }
+
+  var files: List<NamedFile> = [
+    NamedFile { path: layout_path, role: "the layout" },
+    NamedFile { path: diagram_path, role: "the diagram" },
+    NamedFile { path: print_path, role: "the print" },
+  ]
+  files.extend(plate_files)
+  refuse_any_same_files(files)
 
   adjusted = arrange(rough, options.tolerance)
   save_diagram(diagram_path, diagram(rough, adjusted))
 
-  // Two names for a new file can't be told apart until it exists.
-  refuse_same_file(diagram_path, print_path, "the diagram and the print")
-  io.write_stdout(report(rough.sketches, adjusted, options.tolerance)) catch e {
-    fail write_failed(e)
-  }
+  // Two names for a new file can't be told apart until it exists, so ask again after each save.
+  refuse_any_same_files(files)
+  write_report(report(rough.sketches, adjusted, options.tolerance))
 
   mirrors = Mirrors.of(adjusted.circles, options.tolerance)
     else fail Failure { cause: :overlap, message: "circles still overlap, so no print was made" }
 
-  save_print(print_path, Lace {
+  print = Lace {
     mirrors,
-    finish: :glossy(in_light(chosen_palette(rough))),
+    finish: chosen_finish(options, rough),
     frame: chosen_frame(options, adjusted.circles),
     size: options.size,
     max_reflections: options.max_reflections,
-  })
+  }
+
+  save_print(print_path, print)
+  if options.plates is none { return }
+  refuse_any_same_files(files)
+  black_counts = save_plates(plate_files, print, rough)
+  write_report(plate_lines(rough.inks, black_counts, options.size))
 }
 
 fn main() -> u8 {

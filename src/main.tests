@@ -366,6 +366,115 @@ test "a circle that's inked twice is refused, with its line" with scenarios {
   })
 }
 
+const inked_gasket = touching_gasket + """
+  ink madder #b8323c d
+  ink indigo #1F3A5F a c
+  ink ochre-2 #d9a520 b
+  paper #f6ecdc
+
+  """
+
+const gasket_plate_lines = """
+  plate madder: 8 of 64 pixels
+  plate indigo: 17 of 64 pixels
+  plate ochre-2: 9 of 64 pixels
+
+  """
+
+fn pixels_of(path: Str, size: Int = 8) -> List<List<u8>> {
+  ppm = read_file_bytes(path) else panic("there's no {path}")
+  header = "P6\n{size} {size}\n255\n"
+  expect ppm.starts_with(header) and ppm.size == header.size + 3 * size * size
+  ppm[header.size..].chunks(3).map(pixel => copy pixel)
+}
+
+fn black_count_of(path: Str, size: Int = 8) -> Int {
+  pixels = pixels_of(path, size)
+  expect pixels.all(pixel => pixel == [0, 0, 0] or pixel == [255, 255, 255])
+  pixels.count(pixel => pixel == [0, 0, 0])
+}
+
+test "each ink gets a plate and a line, and together they give the print" with scenarios {
+  with_layout(inked_gasket, () => {
+    expect run_lace("in --plates out")
+      == CommandResult { stdout: exact_gasket + gasket_plate_lines }
+    plates: [(Str, List<u8>, Int); 3] = [
+      ("out-madder.ppm", [0xb8, 0x32, 0x3c], 8),
+      ("out-indigo.ppm", [0x1f, 0x3a, 0x5f], 17),
+      ("out-ochre-2.ppm", [0xd9, 0xa5, 0x20], 9),
+    ]
+    var pressed = List.filled(64, ivory_bytes)
+    for (path, color, black_count) in plates {
+      expect black_count_of(path) == black_count
+      for at, pixel in pixels_of(path) {
+        if pixel != [0, 0, 0] { continue }
+        expect pressed[at] == ivory_bytes
+        pressed[at] = color
+      }
+    }
+
+    expect pixels_of("lace.ppm") == pressed
+  })
+}
+
+test "inks that share a color get their own plates, on the default paper" with scenarios {
+  circles = exact_gasket.replace("circle d 0 8 2\n", "")
+  with_layout(circles + "ink top #000000 c\nink sides #000000 a b\n", () => {
+    expect run_lace("in --max-reflections 1 --plates out") == CommandResult {
+      stdout: circles + "plate top: 4 of 64 pixels\nplate sides: 6 of 64 pixels\n",
+    }
+
+    expect black_count_of("out-top.ppm") == 4 and black_count_of("out-sides.ppm") == 6
+    expect pixels_of("lace.ppm").count(pixel => pixel == paper_bytes) == 54
+  })
+}
+
+test "an unmet contact doesn't stop the plates, and an empty one is saved too" with scenarios {
+  circles = exact_gasket + "circle e -15 -20 2 pinned\n"
+  rest = "touch d a b c\ntouch a e\nink indigo #1f3a5f a b c e\nink madder #b8323c d\n"
+  with_layout(circles + rest, () => {
+    expect run_command("in --size 3 --center 0 8 --zoom 1000 --plates out") == CommandResult {
+      stdout: circles
+        + "unmet contact: a and e are 3 apart\n"
+        + "plate indigo: 0 of 9 pixels\nplate madder: 9 of 9 pixels\n",
+    }
+
+    expect black_count_of("out-indigo.ppm", 3) == 0 and black_count_of("out-madder.ppm", 3) == 9
+  })
+}
+
+test "an overlap stops the plates, and leaves earlier ones as they were" with scenarios {
+  circles = "circle p 0 0 5 pinned\ncircle q 6 0 5 pinned\n"
+  with_layout(circles + "ink madder #b8323c p q\n", () => {
+    write_file("out-madder.ppm", "an earlier plate")
+    expect run_lace("in --plates out") == CommandResult {
+      exit_code: 1,
+      stdout: circles + "overlap: p and q are 4 too close\n",
+      stderr: "lace: circles still overlap, so no print was made\n",
+    }
+
+    expect read_file("out-madder.ppm") == "an earlier plate"
+  })
+}
+
+test "plates need an ink for every circle, or nothing is written" with scenarios {
+  (ink_line, first) = each(("ink madder #b8323c left\n", "middle"), ("", "left"))
+  with_layout("circle left -1 0 1\ncircle middle 1 0 1\ncircle right 3 0 1\n" + ink_line, () => {
+    expect run_lace("in --plates out")
+      == refusal("--plates needs an ink for every circle, and '{first}' has none")
+    expect ["circles.svg", "lace.ppm", "out-madder.ppm"].all(path => read_file_bytes(path) is none)
+  })
+}
+
+test "a layout that has a plate's name isn't overwritten" with scenarios {
+  with_layout("", () => {
+    write_file("out-indigo.ppm", inked_gasket)
+    expect run_lace("out-indigo.ppm --plates out")
+      == refusal("the layout and the indigo plate can't be the same file")
+    expect read_file("out-indigo.ppm") == inked_gasket
+  })
+}
+
 type Small = Int where 0 <= it <= 6
 data Scribble { x: Small, y: Small, size: Small, is_pinned: Bool, touches: [Bool; 4] }
 type Scribbles = List<Scribble> where 1 <= it.size <= 5

@@ -1,7 +1,8 @@
 // The text that tells the printmaker how her circles were adjusted.
 import ./arrangement { Arrangement }
 import ./geometry { Circle, Pair, Tolerance }
-import ./layout { Sketch }
+import ./lace { Pixels }
+import ./layout { Ink, Sketch }
 
 pub fn report(sketches: [Sketch], arrangement: Arrangement, tolerance: Tolerance) -> Text {
   // There's a line for each circle, each unmet contact and each overlap, and nothing else.
@@ -32,6 +33,16 @@ pub fn report(sketches: [Sketch], arrangement: Arrangement, tolerance: Tolerance
 
   for pair in arrangement.overlaps {
     text += "overlap: {names(sketches, pair)} {fault(circles, pair)}\n"
+  }
+
+  text
+}
+
+// These end the report. There's a count for each ink.
+pub fn plate_lines(inks: [Ink], black_counts: [Int], size: Pixels) -> Text {
+  var text = ""
+  for index, ink in inks {
+    text += "plate {ink.name}: {black_counts[index]} of {size * size} pixels\n"
   }
 
   text
