@@ -475,6 +475,117 @@ test "a layout that has a plate's name isn't overwritten" with scenarios {
   })
 }
 
+fn make_link(target: Path, at: Path, is_hard: Bool = false) {
+  scenarios.main_host().edit_disk(disk => {
+    with Fs, Disk, FileInfo, FileControl = edit disk {
+      if is_hard {
+        file_details.make_hard_link(target, at)
+      } else {
+        file_details.make_symlink(target, at)
+      }
+    }
+  })
+}
+
+test "a plate that's linked to another of the run's files is refused at once" with scenarios {
+  (target, role) = each(
+    ("in", "layout"),
+    ("circles.svg", "diagram"),
+    ("lace.ppm", "print"),
+    ("press/out-madder.ppm", "madder plate"),
+  )
+  is_hard = each(false, true)
+  earlier = ["circles.svg", "lace.ppm", "press/out-madder.ppm"]
+  with_layout(inked_gasket, () => {
+    for path in earlier { write_file(path, "earlier") }
+    link_text = if is_hard { "{target}" } else { "../{target}" }
+    make_link(system.any_path(link_text), "press/out-ochre-2.ppm", is_hard)
+    expect run_lace("in --plates press/out")
+      == refusal("the {role} and the ochre-2 plate can't be the same file")
+    expect read_file("in") == inked_gasket and earlier.all(path => read_file(path) == "earlier")
+    expect read_file_bytes("press/out-indigo.ppm") is none
+  })
+}
+
+test "a plate never replaces a picture that the same run made" with scenarios {
+  is_linked = each(false, true)
+  name = if is_linked { "new" } else { "out-indigo.ppm" }
+  with_layout(inked_gasket, () => {
+    if is_linked { make_link("new", "out-indigo.ppm") }
+    if each(false, true) {
+      expect run_lace("in --plates out --diagram ./{name}")
+        == refusal("the diagram and the indigo plate can't be the same file")
+      expect read_file(name) is some(svg) and svg.starts_with("<svg ")
+    } else {
+      expect run_lace("in --plates out --print ./{name}") == CommandResult {
+        ..refusal("the print and the indigo plate can't be the same file"),
+        stdout: exact_gasket,
+      }
+
+      expect pixels_of(name).has(ivory_bytes)
+    }
+  })
+}
+
+test "a plate never replaces another that the same run made" with scenarios {
+  (target, link) =
+    each(("out-madder.ppm", "out-ochre-2.ppm"), ("out-ochre-2.ppm", "out-madder.ppm"))
+  with_layout(inked_gasket, () => {
+    make_link(system.any_path(target), system.any_path(link))
+    expect run_lace("in --plates out") == CommandResult {
+      ..refusal("the madder plate and the ochre-2 plate can't be the same file"),
+      stdout: exact_gasket,
+    }
+
+    expect black_count_of(target) == 8
+  })
+}
+
+test "a plate is saved where its link leads" with scenarios {
+  with_layout(inked_gasket, () => {
+    write_file("press/other", "")
+    make_link("../elsewhere", "press/out-indigo.ppm")
+    expect run_lace("in --plates press/out").exit_code == 0 and black_count_of("elsewhere") == 17
+  })
+}
+
+test "a picture that can't be saved leaves no plate lines, and no folder is made" with scenarios {
+  (options, path) = each(
+    ("--plates missing/out", "missing/out-madder.ppm"),
+    ("--plates out --print missing/p", "missing/p"),
+  )
+  with_layout(inked_gasket, () => {
+    outcome = run_lace("in {options}")
+    expect outcome.exit_code == 3 and outcome.stdout == exact_gasket
+    expect outcome.stderr.contains(path)
+    expect read_file_bytes(path) is none and read_file_bytes("out-madder.ppm") is none
+  })
+}
+
+test "wherever the disk fails, each plate is whole, and there are lines only if all were saved"
+    with scenarios {
+  plates = [("out-madder.ppm", 8), ("out-indigo.ppm", 17), ("out-ochre-2.ppm", 9)]
+  with_layout(inked_gasket, () => {
+    var saved_when_stopped = Set<Int>()
+    for change in 0..40 {
+      for (path, _) in plates { write_file(path, "earlier") }
+      scenarios.main_host().edit_disk(disk => { disk.failing_changes = [change] })
+
+      outcome = run_lace("in --plates out")
+      saved = plates.filter(((path, _)) => read_file_bytes(path) != "earlier".bytes)
+      for (path, black_count) in saved { expect black_count_of(path) == black_count }
+      if outcome.exit_code == 0 {
+        expect saved.size == 3 and outcome.stdout == exact_gasket + gasket_plate_lines
+      } else {
+        expect outcome.exit_code == 3 and not outcome.stdout.contains("plate")
+        saved_when_stopped.add(saved.size)
+      }
+    }
+
+    expect saved_when_stopped == Set.of([0, 1, 2, 3])
+  })
+}
+
 type Small = Int where 0 <= it <= 6
 data Scribble { x: Small, y: Small, size: Small, is_pinned: Bool, touches: [Bool; 4] }
 type Scribbles = List<Scribble> where 1 <= it.size <= 5

@@ -61,6 +61,27 @@ ln -s new.svg dangling
 expect_exit 2 "$PROGRAM" gasket --diagram new.svg --print dangling
 expect_text new.svg '<svg '
 
+# Plates of the default size go to any folder, and each line gives its plate's black pixels.
+mkdir press work
+printf 'ink madder #b8323c heart\nink indigo #1f3a5f top left right\n' | cat gasket - > inked
+expect_exit 0 sh -c 'cd work && "$PROGRAM" ../inked --plates ../press/out'
+for ink in madder indigo; do
+  test "$(wc -c < "press/out-$ink.ppm")" -eq $((17 + 1600 * 1600 * 3))
+  zeros=$(LC_ALL=C tr -cd '\000' < "press/out-$ink.ppm" | wc -c)
+  expect_text out "plate $ink: $((zeros / 3)) of 2560000 pixels"
+done
+
+# A plate can't replace the layout through a link, even one that leaves the plate's folder.
+ln -s ../inked press/soft-indigo.ppm
+ln inked press/hard-indigo.ppm
+for prefix in soft hard; do
+  expect_exit 2 "$PROGRAM" inked --plates "press/$prefix"
+  expect_text err "the layout and the indigo plate can't be the same file"
+  expect_text inked 'ink indigo'
+done
+expect_exit 3 "$PROGRAM" inked --size 8 --plates missing/out
+test ! -e missing
+
 echo 'circle intruder -9 -9 9 pinned' >> gasket
 expect_exit 1 "$PROGRAM" gasket --print refused.ppm
 expect_text out 'overlap: left and intruder'
