@@ -47,38 +47,45 @@ pub fn Lace.write_ppm<E>(self, add: fn([u8]) fails E) -> Int {
   // Every row is written once, from the top down, and each of its pixels has its own color.
   claim if succeeds { write_row.calls.size == @size }
   claim before write_row(row, _) { @is_row(Gaps.between(@mirrors), row, write_row.calls.size) }
-  claim if succeeds { result == @black_above(Gaps.between(@mirrors), @size) }
+  claim if succeeds { result == black_written() }
 
   gaps = Gaps.between(@mirrors)
   var black_count = 0
   add("P6\n{@size} {@size}\n255\n")
   for top in 0..Int(@size) by rows_per_band {
-    invariant write_row.calls.size == top and black_count == @black_above(gaps, top)
+    invariant write_row.calls.size == top and black_count == black_written()
 
     rows = parallel.filled_by(min(rows_per_band, @size - top), offset => @row(gaps, top + offset))
     for offset, row in rows {
-      invariant write_row.calls.size == top + offset
-      invariant black_count == @black_above(gaps, top + offset)
+      invariant write_row.calls.size == top + offset and black_count == black_written()
 
-      write_row(row, add)
-      black_count += count_black(row)
+      black_count += write_row(row, add)
     }
   }
 
   black_count
 }
 
-fn count_black(row: [u8]) -> Int {
-  var count = 0
-  for x in 0..row.size / 3 {
-    if row[3 * x] == 0 and row[3 * x + 1] == 0 and row[3 * x + 2] == 0 { count += 1 }
+// A claim can't name the calls of `add` itself. Returns the row's number of black pixels.
+fn write_row<E>(row: [u8], add: fn([u8]) fails E) -> Int {
+  claim if succeeds {
+    result == range_list(0, row.size / 3).count(x => is_black(row, x))
   }
 
-  count
+  add(row)
+  var black_count = 0
+  for x in 0..row.size / 3 {
+    if row[3 * x] == 0 and row[3 * x + 1] == 0 and row[3 * x + 2] == 0 { black_count += 1 }
+  }
+
+  black_count
 }
 
-// A claim can't name the calls of `add` itself.
-fn write_row<E>(row: [u8], add: fn([u8]) fails E) { add(row) }
+spec fn is_black(row: [u8], x: Int) -> Bool {
+  row.get(3 * x) == 0 and row.get(3 * x + 1) == 0 and row.get(3 * x + 2) == 0
+}
+
+spec fn black_written() -> Int { write_row.calls.sum(call => call.result else 0) }
 
 fn Lace.row(self, gaps: Gaps, y: Int) -> List<u8> {
   proved require 0 <= y < @size
@@ -217,18 +224,6 @@ spec fn Lace.has_own_color(self, gaps: Gaps, row: [u8], x: Int, y: Int) -> Bool 
   }
 }
 
-pub spec fn Lace.black_above(self, gaps: Gaps, bottom: Int) -> Int {
-  range_list(0, bottom).sum(y => @black_in_row(gaps, y))
-}
-
-spec fn Lace.black_in_row(self, gaps: Gaps, y: Int) -> Int {
-  range_list(0, @size).count(x => @is_black(gaps, vec2(F64(x) + 0.5, F64(y) + 0.5)))
-}
-
-pub spec fn Lace.is_black(self, gaps: Gaps, center: Point) -> Bool {
-  @own_color(gaps, center) == [0, 0, 0]
-}
-
 pub spec fn Lace.own_color(self, gaps: Gaps, center: Point) -> [u8; 3] {
   match @finish {
     :glossy(palette) => to_bytes(blend([
@@ -239,12 +234,12 @@ pub spec fn Lace.own_color(self, gaps: Gaps, center: Point) -> [u8; 3] {
     ]))
     :flat(palette) => {
       circle = @own_circle(gaps, center) else return exact_bytes(palette.paper)
-      exact_bytes(palette.inks[circle])
+      exact_bytes(palette.inks.get(circle) else palette.paper)
     }
   }
 }
 
-spec fn Lace.own_circle(self, gaps: Gaps, center: Point) -> Size? {
+pub spec fn Lace.own_circle(self, gaps: Gaps, center: Point) -> Size? {
   (found, sequence) = @own_landing(center)
   escape = try found
   inking_circle(sequence, gaps.at(escape.point))

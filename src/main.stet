@@ -7,7 +7,6 @@ import vectors { vec2 }
 import ./arrangement { arrange }
 import ./diagram { diagram }
 import ./frame { Frame }
-import ./gaps { Gaps }
 import ./geometry { Circle, Tolerance }
 import ./inks { chosen_palette, in_light }
 import ./lace { Finish, Lace, Pixels, ReflectionLimit }
@@ -97,10 +96,24 @@ fn plate_file(prefix: Path, ink: Ink) -> NamedFile {
 }
 
 fn refuse_any_same_files(files: [NamedFile]) {
+  claim never fails Failure { cause: :overlap, .. }
+  claim if succeeds {
+    every second in 0..files.size {
+      every first in 0..second {
+        io.is_same_file(files[first].path, files[second].path) returned false
+      }
+    }
+  }
+
   for index, file in files { refuse_same_file(files[..index], file) }
 }
 
 fn refuse_same_file(others: [NamedFile], file: NamedFile) {
+  claim never fails Failure { cause: :overlap, .. }
+  claim if succeeds {
+    every other in others { io.is_same_file(other.path, file.path) returned false }
+  }
+
   for other in others {
     is_same = io.is_same_file(other.path, file.path) catch e { fail write_failed(e) }
     if is_same {
@@ -129,9 +142,7 @@ fn save_picture(path: Path, picture: Lace) -> Int {
     io.save_with returned _ and Lace.write_ppm.calls.size == 1 and Lace.write_ppm returned _
   }
 
-  claim if succeeds {
-    result == picture.black_above(Gaps.between(picture.mirrors), picture.size)
-  }
+  claim if succeeds { last Lace.write_ppm returned written and result == written }
 
   var black_count = 0
   io.save_with(path, add => { black_count = picture.write_ppm(add) }) catch e {
@@ -144,6 +155,7 @@ fn save_picture(path: Path, picture: Lace) -> Int {
 fn save_print(path: Path, print: Lace) {
   claim before save_picture(saved, picture) { saved == path and identical(picture, print) }
   claim if succeeds { save_picture returned _ }
+  claim never uses files except [save_picture]
 
   _ = save_picture(path, print)
 }
@@ -163,14 +175,24 @@ fn save_plates(files: [NamedFile], print: Lace, rough: Layout) -> List<Int> {
   }
 
   claim if succeeds {
-    result.size == files.size and every ink, black_count in result {
-      black_count
-        == plate_for(print, rough, ink).black_above(Gaps.between(print.mirrors), print.size)
-    }
+    result.size == files.size
+      and every ink, black_count in result { save_picture.calls[ink].result == black_count }
+  }
+
+  claim never uses files except [files.read, save_picture]
+  claim never fails Failure { cause: :overlap, .. }
+
+  // No plate replaces an earlier one.
+  claim before io.save_with(path, _, _) {
+    after io.save_with(earlier, _, _) returned _ { io.is_same_file(earlier, path) returned false }
   }
 
   var black_counts = List<Int>()
   for index, file in files {
+    invariant every io.save_with(saved, _, _) returned _ {
+      any earlier in files[..index] { earlier.path == saved }
+    }
+
     refuse_same_file(files[..index], file)
     black_counts.push(save_picture(file.path, plate_for(print, rough, index)))
   }
@@ -179,6 +201,12 @@ fn save_plates(files: [NamedFile], print: Lace, rough: Layout) -> List<Int> {
 }
 
 fn chosen_finish(options: Options, rough: Layout) -> Finish {
+  // The print is flat just when there are plates, and has the layout's colors either way.
+  claim match result {
+    :flat(inks) => options.plates is not none and inks == chosen_palette(rough)
+    :glossy(inks) => options.plates is none and identical(inks, in_light(chosen_palette(rough)))
+  }
+
   palette = chosen_palette(rough)
   if options.plates is none { :glossy(in_light(palette)) } else { :flat(palette) }
 }
@@ -266,9 +294,10 @@ fn run(options: Options) {
   }
 
   // Once the report is out, only an overlap keeps the print from being tried.
-  claim if not (fails Failure { cause: :overlap, .. }) {
-    after io.write_stdout(_) returned _ { save_print called }
-  }
+  claim before save_print(_, _) { io.write_stdout returned _ }
+  claim fails Failure { cause: :overlap, .. }
+    or not (io.write_stdout returned _)
+    or save_print called
 
   // A run that succeeds has left nothing out.
   claim if succeeds {

@@ -21,7 +21,6 @@ pub spec fn is_fully_inked(layout: Layout) -> Bool {
 
 pub proof fn plates_give_the_print(print: Lace, layout: Layout, gaps: Gaps, pixel: Point) {
   require is_fully_inked(layout) and print.mirrors.circles.size == layout.sketches.size
-  require every sketch in layout.sketches { sketch.ink is some(ink) and ink < layout.inks.size }
   require print.finish is :flat(palette) and palette == chosen_palette(layout)
 
   // A plate is pure black or pure white, and no pixel is black on two of them.
@@ -31,21 +30,28 @@ pub proof fn plates_give_the_print(print: Lace, layout: Layout, gaps: Gaps, pixe
 
   claim every second in 0..layout.inks.size {
     every first in 0..second {
-      not (plate_for(print, layout, first).is_black(gaps, pixel)
-        and plate_for(print, layout, second).is_black(gaps, pixel))
+      not (plate_for(print, layout, first).own_color(gaps, pixel) == [0, 0, 0]
+        and plate_for(print, layout, second).own_color(gaps, pixel) == [0, 0, 0])
     }
   }
 
   // The print has an ink's color wherever its plate is black, and is bare wherever none is.
   claim every ink in 0..layout.inks.size {
-    if plate_for(print, layout, ink).is_black(gaps, pixel) {
+    if plate_for(print, layout, ink).own_color(gaps, pixel) == [0, 0, 0] {
       print.own_color(gaps, pixel) == exact_bytes(layout.inks[ink].color)
     }
   }
 
   claim if every ink in 0..layout.inks.size {
-    not plate_for(print, layout, ink).is_black(gaps, pixel)
+    plate_for(print, layout, ink).own_color(gaps, pixel) != [0, 0, 0]
   } {
     print.own_color(gaps, pixel) == exact_bytes(chosen_palette(layout).paper)
+  }
+
+  // If any circle inks the pixel, it's black on the plate of that circle's ink.
+  if print.own_circle(gaps, pixel) is some(circle)
+      and layout.sketches.get(circle)?.ink is some(ink) {
+    prove ink < layout.inks.size
+    prove plate_for(print, layout, ink).own_color(gaps, pixel) == [0, 0, 0]
   }
 }

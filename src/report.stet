@@ -40,6 +40,9 @@ pub fn report(sketches: [Sketch], arrangement: Arrangement, tolerance: Tolerance
 
 // These end the report. There's a count for each ink.
 pub fn plate_lines(inks: [Ink], black_counts: [Int], size: Pixels) -> Text {
+  claim result == range_list(0, inks.size)
+    .flat_map(i => "plate {inks[i].name}: {black_counts[i]} of {size * size} pixels\n".bytes)
+
   var text = ""
   for index, ink in inks {
     text += "plate {ink.name}: {black_counts[index]} of {size * size} pixels\n"
