@@ -36,7 +36,7 @@ pub fn Gaps.between(mirrors: Mirrors) -> Gaps {
   gaps
 }
 
-pub fn Gaps.at(self, point: Point) -> Gap {
+pub inline fn Gaps.at(self, point: Point) -> Gap {
   for gap in @closed {
     if gap.encloses(point) { return Gap { walls: gap.walls, is_closed: true } }
   }

@@ -189,14 +189,18 @@ fn Lace.shade(
 }
 
 // A mirror's exact center goes to infinity, where there's no depth to measure, so look beside it.
-fn Lace.land(self, position: Point, edit sequence: List<Size>) -> Escape? {
+inline fn Lace.land(self, position: Point, edit sequence: List<Size>) -> Escape? {
   claim identical(result, @own_landing(position).0) and sequence == @own_landing(position).1
 
-  escape = try @escape_from(position, edit sequence)
-  if escape.point.is_finite() { escape } else { @escape_from(position + sidestep, edit sequence) }
+  var escape = try @escape_from(position, edit sequence)
+  if not escape.point.is_finite() {
+    escape = try @escape_from(position + sidestep, edit sequence)
+  }
+
+  escape
 }
 
-fn Lace.escape_from(self, position: Point, edit sequence: List<Size>) -> Escape? {
+inline fn Lace.escape_from(self, position: Point, edit sequence: List<Size>) -> Escape? {
   @mirrors.follow(@frame.to_plane(position, F64(@size)), @max_reflections, edit sequence)
 }
 
