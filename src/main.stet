@@ -154,7 +154,7 @@ fn save_picture(path: Path, picture: Lace) -> Int {
 
 fn save_print(path: Path, print: Lace) {
   claim before save_picture(saved, picture) { saved == path and identical(picture, print) }
-  claim if succeeds { save_picture returned _ }
+  claim if succeeds { save_picture.calls.size == 1 and save_picture returned _ }
   claim never uses files except [save_picture]
 
   _ = save_picture(path, print)
