@@ -2,7 +2,8 @@
 
 Place some circles roughly, and say which should touch. `lace` adjusts their centers and sizes until
 they do, and then reflects every pixel through them until it escapes. It saves a print of the nested
-pearls that appear, as a PPM, and a plain diagram of the adjusted circles, as an SVG.
+pearls that appear, as a PPM, and a plain diagram of the adjusted circles, as an SVG. For a press,
+it can also save a plate for each of your inks.
 
     stet build -o tmp/lace
     tmp/lace examples/flower.lace
@@ -23,11 +24,14 @@ pearls that appear, as a PPM, and a plain diagram of the adjusted circles, as an
 | `circle NAME X Y RADIUS` | A circle, in any units, with y running up. Add `pinned` to keep it as it is. |
 | `touch A B C ...` | A touches each of the others. |
 | `ring A B C ...` | Each touches the next, and the last touches the first. |
+| `ink NAME #RRGGBB A B ...` | These circles take this ink. Its name has only a to z, 0 to 9 and hyphens. |
+| `paper #RRGGBB` | The paper's color, in place of the dark blue #141a33. |
 | `# ...` | A comment, on a line of its own. |
 
-Declare a circle before you name it in a contact. Every gap that touching circles close off becomes
-an ivory pearl: a round one between three circles, and usually a frilled one between more. Each
-circle has an ink, and the pearls' reflections are dyed by the circles that they pass through.
+Declare a circle before you name it in a contact or an ink. Every gap that touching circles close off
+becomes an ivory pearl: a round one between three circles, and usually a frilled one between more. The
+pearls' reflections are dyed by the circles that they pass through. A circle takes at most one ink,
+and one with none gets a color from its place in the layout. Two inks may share a color, but not a name.
 
 A free circle's radius stays from a tenth of its sketched radius to ten times it. A contact that isn't
 met within that limit is given up and listed. If one that you meant is listed, sketch the circle nearer
@@ -37,16 +41,36 @@ others within the limit is moved out to the right of them all.
 Radii some 1e12 times apart are accepted, but a gap can then pass for a touch, and the report may not
 paste back. Hundreds of circles with impossible contacts may take minutes.
 
+## Plates
+
+    tmp/lace examples/posy.lace --plates posy
+
+This also saves posy-madder.ppm, posy-indigo.ppm and posy-ochre.ppm. A plate has the print's size and
+view, and is black where its ink goes and white elsewhere. Every circle needs an ink.
+
+The print is then a flat proof, in just your inks and your paper. Each pixel's center is followed to
+the place where it lands, whose walls are the circles that border it.
+
+1. If it was reflected through a circle that isn't one of those walls, it takes the ink of the last
+   such circle. So dyed pearls are solid.
+2. Otherwise, in a closed gap and after an odd number of reflections, it takes the ink of the last
+   circle. So ivory pearls are striped.
+3. Any other pixel is bare paper.
+
+Each plate takes about as long as the proof. If a run stops before its plate lines, some plates may
+still be those of an earlier run, so run it again before you go to press.
+
 ## Options
 
 | Option | Default | Meaning |
 |-|-|-|
 | `--print PATH` | lace.ppm | Where to save the print. |
 | `--diagram PATH` | circles.svg | Where to save the diagram. |
+| `--plates PREFIX` | no plates | Save `PREFIX-NAME.ppm` for each ink, and make the print flat. |
 | `--tolerance N` | 0.001 | The gap or overlap allowed, as a fraction of the smaller radius. At least 1e-12, and below 1. |
 | `--size N` | 1600 | The print's width and height in pixels. |
 | `--center X Y`, `--zoom N` | the whole lace | Where to look, and how closely. |
-| `--max-reflections N` | 10000 | When to give up on a pixel, and leave it ivory. |
+| `--max-reflections N` | 10000 | When to give up on a pixel, and leave it ivory, or bare paper with `--plates`. |
 
 ## The report
 
@@ -55,11 +79,15 @@ Standard output lists the adjusted circles, and then anything that's wrong, by p
     unmet contact: a and b are 0.25 apart
     overlap: p and q are 4 too close
 
+Once the print and every plate are saved, it ends with each plate's number of black pixels:
+
+    plate madder: 17 of 64 pixels
+
 In the diagram, pinned circles are gray, contacts are dots, unmet contacts are red dashes and
 overlapping circles are outlined in red.
 
-The exit code is 0 if the print was made, even with unmet contacts. It's 1 if an overlap stopped the
-print, 2 for a mistake in the layout or the options, and 3 if something couldn't be written.
+The exit code is 0 if the print and any plates were made, even with unmet contacts. It's 1 if an overlap
+stopped them, 2 for a mistake in the layout or the options, and 3 if something couldn't be written.
 
 ## What's proved
 
@@ -72,28 +100,37 @@ Each point ends with where its proof stops.
   drawing it are only tested.
 - **No circle is more than ten times larger or smaller than you sketched it** in that result. Writing
   its radius and drawing it are only tested, and so is that a contact within the limit gets met.
-- **The report lists just the requested pairs that don't touch, and just the pairs that overlap.**
-  It has a line for each of those and for each circle, and a run puts nothing else on standard output.
-  The circles were settled only for contacts that they meet. The distance between two circles, what
-  counts as touching, and all that a line says of its circles are only tested.
+- **The report lists just the requested pairs that don't touch, and just the pairs that overlap.** It
+  has a line for each of those and for each circle, and a run puts nothing else on standard output but
+  the plate lines. The circles were settled only for contacts that they meet. The distance between two
+  circles, what counts as touching, and all that a line says of its circles are only tested.
 - **An overlap stops the print just when one is listed.** A print is saved only if no two circles
   overlap beyond the tolerance. That's checked on every run, and it's proved that the check covers
   every pair, can't be skipped and agrees with the report. So exit code 1 always comes with a listed
-  pair and the diagram, and 0 with none and with both pictures saved. Once the report is out, nothing
+  pair and the diagram, and 0 with none and with every picture saved. Once the report is out, nothing
   else keeps the print from being tried, such as an unmet contact or circles that count as touching.
   Measuring an overlap is only tested.
 - **No point is reflected through the same circle twice in a row.** It's reflected only through a
   circle that contains it, and goes on until no other circle does or it reaches your limit. The
   formulas for containing and reflecting are only tested.
-- **Each pixel is colored by its own reflections.** It's a blend of four points, each of which is
-  shaded by its own sequence and no other's. Every row is handed on once and in order, at the size
-  that you asked for. Which part of the plane is shown, which color a sequence gets, the blending, and
-  that the file holds just its header and those rows are only tested.
-- **Each picture is saved at the path that you give for it.** The default names are only tested.
-- **No picture is saved over your layout, nor the print over the diagram.** That's checked on every
-  run, by asking the system whether two paths lead to one file. It's proved that no save can skip the
-  check, and that nothing else changes a file. That the check sees through links is only tested, and
-  it can't cover a link that another program changes during the run.
+- **Each pixel is colored by its own reflections.** A glossy one is a blend of four points, each of
+  which is shaded by its own sequence and no other's. A flat one follows its center, by the three
+  rules above. Each circle has the ink that you gave it, and the paper is yours. Every row is handed
+  on once and in order, at the size that you asked for. Which part of the plane is shown, which
+  circles are a place's walls, which glossy color a sequence gets, the blending, and that the file
+  holds just its header and those rows are only tested.
+- **Laid over one another in their inks, on your paper, the plates give exactly the print.** Each is
+  pure black and white, and no pixel is black on two. With `--plates`, nothing is saved unless every
+  circle has an ink. Turning a color into its three bytes is only tested.
+- **Each plate's line gives exactly the number of black pixels in its rows.** The lines are in the
+  order of the inks, and come only once the print and every plate are saved. That a failed save leaves
+  no plate half written is only tested.
+- **Each picture is saved at the path that you give for it,** and each plate at the one for its ink.
+  The default names, and how a plate's name is put together, are only tested.
+- **No picture is saved over your layout, nor over another picture of the same run.** That's checked
+  on every run, by asking the system whether two paths lead to one file. It's proved that no save can
+  skip the check, and that nothing else changes a file. That the check sees through links is only
+  tested, and it can't cover a link that another program changes during the run.
 
 The proofs don't show that a run ends without a panic, or that a good layout is accepted. They're
 about the computer's rounded numbers, and not exact geometry.
@@ -107,7 +144,10 @@ about the computer's rounded numbers, and not exact geometry.
   gave up.
 - That the closest contact wins a conflict, that the listed circles still touch when they're pasted
   back, and that the default view holds the whole lace.
-- The print's look. Whole prints are compared, byte for byte, with a plain version in many views and
-  at several limits. The gaps, the inks and the pearls' shape and shine, which that version shares,
-  have tests of their own. So do `--center`, `--zoom`, and the ivory of a pixel that's given up.
+- That a layout with no inks or paper keeps its report and its glossy print, and that inks change
+  neither the circles nor the diagram.
+- The print's look. Whole prints, glossy and flat, are compared, byte for byte, with a plain version
+  in many views and at several limits. The gaps, the inks and the pearls' shape and shine, which that
+  version shares, have tests of their own. So do `--center`, `--zoom`, and the ivory of a pixel that's
+  given up.
 - The diagram's marks, and which failures exit with 2 and which with 3.

@@ -63,9 +63,9 @@ expect_text new.svg '<svg '
 
 # Plates of the default size go to any folder, and each line gives its plate's black pixels.
 mkdir press work
-printf 'ink madder #b8323c heart\nink indigo #1f3a5f top left right\n' | cat gasket - > inked
+cp "$examples/posy.lace" inked
 expect_exit 0 sh -c 'cd work && "$PROGRAM" ../inked --plates ../press/out'
-for ink in madder indigo; do
+for ink in madder indigo ochre; do
   test "$(wc -c < "press/out-$ink.ppm")" -eq $((17 + 1600 * 1600 * 3))
   zeros=$(LC_ALL=C tr -cd '\000' < "press/out-$ink.ppm" | wc -c)
   expect_text out "plate $ink: $((zeros / 3)) of 2560000 pixels"
