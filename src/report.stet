@@ -27,13 +27,25 @@ pub fn report(sketches: [Sketch], arrangement: Arrangement, tolerance: Tolerance
   prove text == range_list(0, sketches.size)
     .flat_map(i => circle_line(sketches[i], circles[i], allowance).bytes)
 
+  spec after_circles = text
   for pair in arrangement.unmet {
     text += "unmet contact: {names(sketches, pair)} {fault(circles, pair)}\n"
   }
 
+  prove text
+    == after_circles.bytes + arrangement.unmet.flat_map(
+      pair => "unmet contact: {names(sketches, pair)} {fault(circles, pair)}\n".bytes
+    )
+
+  spec after_unmet = text
   for pair in arrangement.overlaps {
     text += "overlap: {names(sketches, pair)} {fault(circles, pair)}\n"
   }
+
+  prove text
+    == after_unmet.bytes + arrangement.overlaps.flat_map(
+      pair => "overlap: {names(sketches, pair)} {fault(circles, pair)}\n".bytes
+    )
 
   text
 }
