@@ -18,6 +18,11 @@ None.
 9. Each plate's line gives exactly its number of black pixels.
 10. A layout with no `ink` or `paper` line, run without `--plates`, keeps the report and the pictures
     that it had before there were inks, byte for byte.
+11. With `--marks`, every plate has its four squares, whole, just where the print shows them. Rule 8
+    holds there too, so the other plates are white under a square, even where their lace reaches it.
+12. Outside the bars, every pixel is as it would be without `--marks`.
+13. A run without `--marks` keeps the report and the pictures that it had before there were marks,
+    byte for byte.
 
 ## Other rules
 - Free circles that overlap are pushed apart, even if they weren't asked to touch. A circle inside
