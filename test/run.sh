@@ -43,6 +43,14 @@ for example in gasket:1343882399 flower:2892780839 doily:2752927864; do
   expect_text sum "${example#*:} "
 done
 
+# With no marks, the posy's report and pictures are as they were before there were marks.
+expect_exit 0 "$PROGRAM" "$examples/posy.lace" --size 400
+cat out circles.svg lace.ppm | cksum > sum
+expect_text sum '3258973282 '
+expect_exit 0 "$PROGRAM" "$examples/posy.lace" --size 400 --zoom 2 --plates posy
+cat out circles.svg lace.ppm posy-madder.ppm posy-indigo.ppm posy-ochre.ppm | cksum > sum
+expect_text sum '907116594 '
+
 # No link on a real disk lets a picture replace the layout, or the print replace the diagram.
 cp gasket original
 ln -s gasket soft
