@@ -12,6 +12,8 @@ const max_images = 200_000
 
 const compass = [vec2(1.0, 0.0), vec2(0.0, 1.0), vec2(-1.0, 0.0), vec2(0.0, -1.0)]
 
+pub type Pixels = Int where 1 <= it <= 1_000_000
+
 pub data Frame { center: Point, width: F64 }
 
 pub fn Frame.around(circles: [Circle]) -> Frame {

@@ -2,7 +2,7 @@
 import colors { Color }
 import parallel
 import vectors { Vec3, vec2 }
-import ./frame { Frame }
+import ./frame { Frame, Pixels }
 import ./gaps { Gap, Gaps }
 import ./geometry { Point }
 import ./inks { Light, Palette, backdrop_color, exact_bytes, ivory, pearl_color, to_bytes }
@@ -25,7 +25,6 @@ const sample_offsets = [
   vec2(-0.375, 0.125),
 ]
 
-pub type Pixels = Int where 1 <= it <= 1_000_000
 pub type ReflectionLimit = Int where 1 <= it <= 1_000_000
 
 // A flat print has only its palette's exact colors, with no shine, thread or blending.

@@ -6,10 +6,10 @@ import system
 import vectors { vec2 }
 import ./arrangement { arrange }
 import ./diagram { diagram }
-import ./frame { Frame }
+import ./frame { Frame, Pixels }
 import ./geometry { Circle, Tolerance }
 import ./inks { chosen_palette, in_light }
-import ./lace { Finish, Lace, Pixels, ReflectionLimit }
+import ./lace { Finish, Lace, ReflectionLimit }
 import ./layout { Coordinate, Ink, Layout }
 import ./mirrors { Mirrors, are_apart }
 import ./plates { is_fully_inked, plate_for }

@@ -1,7 +1,7 @@
 // The text that tells the printmaker how her circles were adjusted.
 import ./arrangement { Arrangement }
 import ./geometry { Circle, Pair, Tolerance }
-import ./lace { Pixels }
+import ./frame { Pixels }
 import ./layout { Ink, Sketch }
 
 pub fn report(sketches: [Sketch], arrangement: Arrangement, tolerance: Tolerance) -> Text {
