@@ -6,6 +6,7 @@ import ./frame { Frame, Pixels }
 import ./gaps { Gap, Gaps }
 import ./geometry { Point }
 import ./inks { Light, Palette, backdrop_color, exact_bytes, ivory, pearl_color, to_bytes }
+import ./marks { Marks }
 import ./mirrors { Escape, Mirrors, escape_after, reflections }
 import ./pearls
 
@@ -36,6 +37,7 @@ pub data Lace {
   frame: Frame,
   size: Pixels,
   max_reflections: ReflectionLimit,
+  marks: Marks? = none,  // These hide the lace that's under them.
 }
 
 // Depths are in pixels.
@@ -94,16 +96,21 @@ fn Lace.row(self, gaps: Gaps, y: Int) -> List<u8> {
   for x in 0..Int(@size) {
     invariant bytes.size == 3 * x and every done in 0..x { @has_own_color(gaps, bytes, done, y) }
 
-    bytes.extend(@pixel(gaps, vec2(F64(x) + 0.5, F64(y) + 0.5), edit sequence))
+    bytes.extend(@pixel(gaps, x, y, edit sequence))
   }
 
   bytes
 }
 
 // `sequence` is only scratch space, which saves allocating a list for each sample.
-fn Lace.pixel(self, gaps: Gaps, center: Point, edit sequence: List<Size>) -> [u8; 3] {
-  claim result == @own_color(gaps, center)
+fn Lace.pixel(self, gaps: Gaps, x: Size, y: Size, edit sequence: List<Size>) -> [u8; 3] {
+  claim result == @own_color(gaps, x, y)
 
+  if @marks is some(marks) and marks.ink_at(@size, x, y) is some(ink) {
+    return exact_bytes(marks.colors[ink])
+  }
+
+  center = vec2(F64(x) + 0.5, F64(y) + 0.5)
   match @finish {
     :glossy(palette) => {
       var samples = [Sample.trapped; 4]
@@ -222,12 +229,17 @@ spec fn Lace.is_row(self, gaps: Gaps, row: [u8], y: Int) -> Bool {
 
 spec fn Lace.has_own_color(self, gaps: Gaps, row: [u8], x: Int, y: Int) -> Bool {
   0 <= x < @size and 0 <= y < @size and 3 * x + 3 <= row.size and {
-    [red, green, blue] = @own_color(gaps, vec2(F64(x) + 0.5, F64(y) + 0.5))
+    [red, green, blue] = @own_color(gaps, x, y)
     row[3 * x] == red and row[3 * x + 1] == green and row[3 * x + 2] == blue
   }
 }
 
-pub spec fn Lace.own_color(self, gaps: Gaps, center: Point) -> [u8; 3] {
+pub spec fn Lace.own_color(self, gaps: Gaps, x: Size, y: Size) -> [u8; 3] {
+  if @marks is some(marks) and marks.ink_at(@size, x, y) is some(ink) {
+    return exact_bytes(marks.colors[ink])
+  }
+
+  center = pixel_center(x, y)
   match @finish {
     :glossy(palette) => to_bytes(blend([
       @own_sample(palette, gaps, center + sample_offsets[0]),
@@ -241,6 +253,8 @@ pub spec fn Lace.own_color(self, gaps: Gaps, center: Point) -> [u8; 3] {
     }
   }
 }
+
+pub spec fn pixel_center(x: Size, y: Size) -> Point { vec2(F64(x) + 0.5, F64(y) + 0.5) }
 
 pub spec fn Lace.own_circle(self, gaps: Gaps, center: Point) -> Size? {
   (found, sequence) = @own_landing(center)

@@ -1,9 +1,20 @@
 // Register marks: a bar in each corner of a picture, with a square for each ink.
 import colors { Color }
 import ./frame { Pixels }
+import ./layout { Ink }
 
 // Every bar has these colors from left to right, in the order of the layout's inks.
 pub data Marks { side: Pixels, colors: List<Color> }
+
+pub fn Marks.of(inks: [Ink], side: Pixels) -> Marks {
+  claim result.side == side and result.has_colors_of(inks)
+
+  Marks { side, colors: inks.map(ink => ink.color) }
+}
+
+pub spec fn Marks.has_colors_of(self, inks: [Ink]) -> Bool {
+  @colors.size == inks.size and every index, ink in inks { @colors[index] == ink.color }
+}
 
 // The left and right bars may just meet.
 pub fn Marks.fit_in(self, size: Pixels) -> Bool {

@@ -19,8 +19,7 @@ fn draw_color(edit rng: random.Rng) -> colors.Color {
   rng.choice([black, white, other, other]) else panic("there are colors")
 }
 
-test "the plates give exactly the print, and count their black pixels" (seed: u32) {
-  var rng = random.new(seed)
+fn draw_print(edit rng: random.Rng) -> (Lace, Layout) {
   circles = Packing.draw(edit rng, largest: 4.0).circles
   inks = List.filled_by(1 + rng.below(4), n => Ink { name: "{n}", color: draw_color(edit rng) })
   sketches = circles.map(circle => Sketch { name: "c", circle, ink: rng.below(inks.size) })
@@ -34,8 +33,13 @@ test "the plates give exactly the print, and count their black pixels" (seed: u3
     max_reflections: rng.choice([1, 2, 500]) else panic("there are limits"),
   }
 
+  (print, layout)
+}
+
+fn expect_plates_give(print: Lace, layout: Layout) {
+  paper = layout.paper else panic("a paper was drawn")
   var pressed = List.filled(print.size * print.size, paper), inked = Set<Int>()
-  for index, ink in inks {
+  for index, ink in layout.inks {
     (pixels, black_count) = written(plate_for(print, layout, index))
     expect black_count == pixels.count(pixel => pixel == [0, 0, 0])
     for at, pixel in pixels {
@@ -47,4 +51,46 @@ test "the plates give exactly the print, and count their black pixels" (seed: u3
   }
 
   expect written(print).0 == pressed.map(color => copy color.rgba.be_bytes()[..3])
+}
+
+test "the plates give exactly the print, and count their black pixels" (seed: u32) {
+  var rng = random.new(seed)
+  (print, layout) = draw_print(edit rng)
+  expect_plates_give(print, layout)
+}
+
+// A plain version of the marks, which paints each square over the finished picture.
+fn painted_over(picture: Lace, side: Int, bar: [colors.Color]) -> List<List<u8>> {
+  var pixels = written(picture).0
+  (far_left, far_top) = (picture.size - side * bar.size, picture.size - side)
+  for (left, top) in [(0, 0), (far_left, 0), (0, far_top), (far_left, far_top)] {
+    for index, color in bar {
+      for y in top..top + side {
+        for x in left + index * side..left + (index + 1) * side {
+          pixels[y * picture.size + x] = color.rgba.be_bytes()[..3]
+        }
+      }
+    }
+  }
+
+  pixels
+}
+
+test "marks change only their squares, and the plates still give the print" (seed: u32) {
+  var rng = random.new(seed)
+  (whole, layout) = draw_print(edit rng)
+  side = 1 + rng.below(3)
+
+  // A closer view has lace in its corners.
+  frame = Frame { ..whole.frame, width: whole.frame.width / F64(1 + rng.below(6)) }
+  unmarked = Lace { ..whole, frame, size: 2 * side * layout.inks.size + rng.below(6) }
+  print = Lace { ..unmarked, marks: Marks.of(layout.inks, side) }
+  expect_plates_give(print, layout)
+  expect written(print).0 == painted_over(unmarked, side, layout.inks.map(ink => ink.color))
+  for ink in 0..layout.inks.size {
+    var bar = List.filled(layout.inks.size, white)
+    bar[ink] = black
+    expect written(plate_for(print, layout, ink)).0
+      == painted_over(plate_for(unmarked, layout, ink), side, bar)
+  }
 }

@@ -1,7 +1,7 @@
 // The text that tells the printmaker how her circles were adjusted.
 import ./arrangement { Arrangement }
-import ./geometry { Circle, Pair, Tolerance }
 import ./frame { Pixels }
+import ./geometry { Circle, Pair, Tolerance }
 import ./layout { Ink, Sketch }
 
 pub fn report(sketches: [Sketch], arrangement: Arrangement, tolerance: Tolerance) -> Text {
