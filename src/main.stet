@@ -11,6 +11,7 @@ import ./geometry { Circle, Tolerance }
 import ./inks { chosen_palette, in_light }
 import ./lace { Finish, Lace, ReflectionLimit }
 import ./layout { Coordinate, Ink, Layout }
+import ./marks { Marks }
 import ./mirrors { Mirrors, are_apart }
 import ./plates { is_fully_inked, plate_for }
 import ./report { plate_lines, report }
@@ -21,12 +22,13 @@ data Options {
   print: cli.File?,  // where to save the print (default: lace.ppm)
   diagram: cli.File?,  // where to save the diagram (default: circles.svg)
   plates: cli.File?,  // make the print flat, and save PREFIX-NAME.ppm for each ink
+  marks: Pixels?,  // with --plates, put a square of each ink in each corner, N pixels on a side
   tolerance: Tolerance = 0.001,  // the gap or overlap allowed, as a fraction of the smaller radius
   size: Pixels = 1600,  // the print's width and height in pixels
   center: (Coordinate, Coordinate)?,  // the point at the middle of the print
   zoom: Zoom = 1.0,  // how many times to enlarge the lace
   max_reflections: ReflectionLimit = 10_000,  // when to give up on a pixel that hasn't escaped
-}
+} where marks is none or plates is not none, "--marks needs --plates"
 
 Options is cli.Cli {
   layout as "LAYOUT", plates as "--plates PREFIX", center as "--center X Y"
@@ -86,6 +88,15 @@ fn refuse_uninked(rough: Layout) {
 
   if rough.sketches.first_where(sketch => sketch.ink is none) is some(sketch) {
     fail bad_input("--plates needs an ink for every circle, and '{sketch.name}' has none")
+  }
+}
+
+fn refuse_unfit_marks(options: Options, rough: Layout) {
+  claim fails == (options.marks is some(side) and 2 * side * rough.inks.size > options.size)
+  claim if fails { fails Failure { cause: :bad_input, .. } }
+
+  if chosen_marks(options, rough) is some(marks) and not marks.fit_in(options.size) {
+    fail bad_input("--marks {marks.side} needs a --size of at least {marks.least_size()}")
   }
 }
 
@@ -211,6 +222,14 @@ fn chosen_finish(options: Options, rough: Layout) -> Finish {
   if options.plates is none { :glossy(in_light(palette)) } else { :flat(palette) }
 }
 
+fn chosen_marks(options: Options, rough: Layout) -> Marks? {
+  // There are marks just when they're asked for, in the layout's inks.
+  claim result?.side == options.marks
+  claim if result is some(marks) { marks.has_colors_of(rough.inks) }
+
+  Marks.of(rough.inks, try options.marks)
+}
+
 fn chosen_frame(options: Options, circles: [Circle]) -> Frame {
   whole = Frame.around_lace(circles)
   center = if options.center is some((x, y)) { vec2(F64(x), F64(y)) } else { whole.center }
@@ -293,6 +312,17 @@ fn run(options: Options) {
     options.plates is none or (last read_layout returned rough and is_fully_inked(rough))
   }
 
+  // Nor is it with marks, unless there are plates and the bars fit.
+  claim before save_diagram(_, _) {
+    if options.marks is some(side) {
+      options.plates is not none
+        and last read_layout returned rough
+        and 2 * side * rough.inks.size <= options.size
+    }
+  }
+
+  claim before io.write_stdout(_) { save_diagram returned _ }
+
   // Once the report is out, only an overlap keeps the print from being tried.
   claim before save_print(_, _) { io.write_stdout returned _ }
   claim fails Failure { cause: :overlap, .. }
@@ -308,7 +338,7 @@ fn run(options: Options) {
     save_plates returned _ and io.write_stdout.calls.size == 2 and io.write_stdout never failed
   }
 
-  // The print has the size, the view and the limit that were asked for, and the layout's colors.
+  // The print has the size, view, limit and marks that were asked for, and the layout's colors.
   claim before save_print(_, print) {
     print.size == options.size
       and print.max_reflections == options.max_reflections
@@ -316,6 +346,7 @@ fn run(options: Options) {
       and last read_layout returned rough
       and rough.sketches.size == print.mirrors.circles.size
       and identical(print.finish, chosen_finish(options, rough))
+      and print.marks == chosen_marks(options, rough)
   }
 
   claim never uses files except [files.read, save_diagram, save_print, save_plates]
@@ -326,6 +357,7 @@ fn run(options: Options) {
   rough = read_layout(layout_path)
   var plate_files = List<NamedFile>()
   if options.plates is some(prefix) {
+    refuse_unfit_marks(options, rough)
     refuse_uninked(rough)
     plate_files = rough.inks.map(ink => plate_file(prefix.path(), ink))
   }
@@ -354,6 +386,7 @@ fn run(options: Options) {
     frame: chosen_frame(options, adjusted.circles),
     size: options.size,
     max_reflections: options.max_reflections,
+    marks: chosen_marks(options, rough),
   }
 
   save_print(print_path, print)

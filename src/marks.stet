@@ -16,14 +16,16 @@ pub spec fn Marks.has_colors_of(self, inks: [Ink]) -> Bool {
   @colors.size == inks.size and every index, ink in inks { @colors[index] == ink.color }
 }
 
-// The left and right bars may just meet.
 pub fn Marks.fit_in(self, size: Pixels) -> Bool {
   claim result == (2 * @side * @colors.size <= size)
 
-  2 * @bar_width() <= size
+  @least_size() <= size
 }
 
-pub fn Marks.bar_width(self) -> Int { @side * @colors.size }
+// In a picture of this size, the left and right bars just meet.
+pub fn Marks.least_size(self) -> Int { 2 * @bar_width() }
+
+fn Marks.bar_width(self) -> Int { @side * @colors.size }
 
 // Returns the ink whose square covers this pixel, or none if it's outside the bars.
 pub fn Marks.ink_at(self, size: Pixels, x: Size, y: Size) -> Size? {

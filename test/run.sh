@@ -79,6 +79,15 @@ for ink in madder indigo ochre; do
   expect_text out "plate $ink: $((zeros / 3)) of 2560000 pixels"
 done
 
+# The widest marks that fit have four whole squares on each plate, in a view with no lace.
+expect_exit 0 "$PROGRAM" inked --center 1000 0 --plates marked --marks 266
+for ink in madder indigo ochre; do
+  test "$(LC_ALL=C tr -cd '\000' < "marked-$ink.ppm" | wc -c)" -eq $((4 * 266 * 266 * 3))
+  expect_text out "plate $ink: $((4 * 266 * 266)) of 2560000 pixels"
+done
+expect_exit 2 "$PROGRAM" inked --plates marked --marks 267
+expect_text err '--marks 267 needs a --size of at least 1602'
+
 # A plate can't replace the layout through a link, even one that leaves the plate's folder.
 ln -s ../inked press/soft-indigo.ppm
 ln inked press/hard-indigo.ppm
