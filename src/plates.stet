@@ -65,3 +65,40 @@ pub proof fn plates_give_the_print(print: Lace, layout: Layout, gaps: Gaps, x: S
     prove plate_for(print, layout, ink).own_color(gaps, x, y) == [0, 0, 0]
   }
 }
+
+pub proof fn squares_are_whole(
+  print: Lace,
+  layout: Layout,
+  gaps: Gaps,
+  ink: Size,
+  x: Size,
+  y: Size,
+) {
+  require ink < layout.inks.size
+  require print.marks is some(marks)
+    and marks.has_colors_of(layout.inks)
+    and marks.fit_in(print.size)
+    and marks.is_in_square(ink, print.size, x, y)
+
+  // All of an ink's square is in the picture. It has that ink's color in the print, and is black
+  // on that ink's plate alone.
+  claim x < print.size and y < print.size
+  claim print.own_color(gaps, x, y) == exact_bytes(layout.inks[ink].color)
+  claim every plate in 0..layout.inks.size {
+    plate_for(print, layout, plate).own_color(gaps, x, y)
+      == if plate == ink { [0, 0, 0] } else { [255, 255, 255] }
+  }
+}
+
+pub proof fn marks_change_nothing_else(print: Lace, layout: Layout, gaps: Gaps, x: Size, y: Size) {
+  require x < print.size and y < print.size
+  require print.marks is some(marks)
+    and marks.fit_in(print.size)
+    and every ink in 0..marks.colors.size { not marks.is_in_square(ink, print.size, x, y) }
+
+  claim print.own_color(gaps, x, y) == Lace { ..print, marks: none }.own_color(gaps, x, y)
+  claim every ink in 0..layout.inks.size {
+    plate_for(print, layout, ink).own_color(gaps, x, y)
+      == plate_for(Lace { ..print, marks: none }, layout, ink).own_color(gaps, x, y)
+  }
+}
