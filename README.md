@@ -60,6 +60,20 @@ the place where it lands, whose walls are the circles that border it.
 Each plate takes about as long as the proof. If a run stops before its plate lines, some plates may
 still be those of an earlier run, so run it again before you go to press.
 
+## Register marks
+
+    tmp/lace examples/posy.lace --plates posy --marks 24
+
+This puts a bar of your inks flush in each corner, along the top or the bottom edge. If a plate slips
+at the press, you'll see a step or a gap in the bar. Each ink has a square, here 24 pixels on a side,
+and in all four bars they run from left to right in the order of the `ink` lines.
+
+A square has its ink's color in the print, is black on that ink's plate, and counts in its plate line.
+It's white on the other plates, so it hides any lace that reaches that corner. The pictures keep their
+size and view, and the diagram gets no bars.
+
+The left and right bars may just meet, so 2 × N × the number of inks can be at most `--size`.
+
 ## Options
 
 | Option | Default | Meaning |
@@ -67,6 +81,7 @@ still be those of an earlier run, so run it again before you go to press.
 | `--print PATH` | lace.ppm | Where to save the print. |
 | `--diagram PATH` | circles.svg | Where to save the diagram. |
 | `--plates PREFIX` | no plates | Save `PREFIX-NAME.ppm` for each ink, and make the print flat. |
+| `--marks N` | no marks | Add register marks, whose squares are N pixels on a side. At least 1, and needs `--plates`. |
 | `--tolerance N` | 0.001 | The gap or overlap allowed, as a fraction of the smaller radius. At least 1e-12, and below 1. |
 | `--size N` | 1600 | The print's width and height in pixels. |
 | `--center X Y`, `--zoom N` | the whole lace | Where to look, and how closely. |
@@ -125,6 +140,10 @@ Each point ends with where its proof stops.
 - **Each plate's line gives exactly the number of black pixels in its rows.** The lines are in the
   order of the inks, and come only once the print and every plate are saved. That a failed save leaves
   no plate half written is only tested.
+- **With `--marks`, every plate has its four squares, whole, just where the print shows them.** They
+  have the size that you asked for and the order of your inks, and outside the bars every pixel is as
+  it would be without them. The two points above hold with marks too. Nothing is saved or reported
+  unless the bars fit. Refusing a bad N or marks with no plates, and the messages, are only tested.
 - **Each picture is saved at the path that you give for it,** and each plate at the one for its ink.
   The default names, and how a plate's name is put together, are only tested.
 - **No picture is saved over your layout, nor over another picture of the same run.** That's checked
@@ -146,6 +165,7 @@ about the computer's rounded numbers, and not exact geometry.
   back, and that the default view holds the whole lace.
 - That a layout with no inks or paper keeps its report and its glossy print, and that inks change
   neither the circles nor the diagram.
+- That a run without `--marks` keeps the report and the pictures that it had before there were marks.
 - The print's look. Whole prints, glossy and flat, are compared, byte for byte, with a plain version
   in many views and at several limits. The gaps, the inks and the pearls' shape and shine, which that
   version shares, have tests of their own. So do `--center`, `--zoom`, and the ivory of a pixel that's
