@@ -371,6 +371,10 @@ fn run(options: Options) {
   refuse_any_same_files(files)
 
   adjusted = arrange(rough, options.tolerance)
+
+  // This is why a print that's refused for an overlap always comes with a listed one.
+  prove if adjusted.overlaps.is_empty() { are_apart(adjusted.circles, options.tolerance) }
+
   save_diagram(diagram_path, diagram(rough, adjusted))
 
   // Two names for a new file can't be told apart until it exists, so ask again after each save.
