@@ -143,7 +143,7 @@ Each point ends with where its proof stops.
 - **With `--marks`, every plate has its four squares, whole, just where the print shows them.** They
   have the size that you asked for and the order of your inks, and outside the bars every pixel is as
   it would be without them. The two points above hold with marks too. Nothing is saved or reported
-  unless the bars fit. Refusing a bad N or marks with no plates, and the messages, are only tested.
+  unless there are plates and the bars fit. Refusing a bad N, and the messages, are only tested.
 - **Each picture is saved at the path that you give for it,** and each plate at the one for its ink.
   The default names, and how a plate's name is put together, are only tested.
 - **No picture is saved over your layout, nor over another picture of the same run.** That's checked

@@ -28,7 +28,7 @@ data Options {
   center: (Coordinate, Coordinate)?,  // the point at the middle of the print
   zoom: Zoom = 1.0,  // how many times to enlarge the lace
   max_reflections: ReflectionLimit = 10_000,  // when to give up on a pixel that hasn't escaped
-} where marks is none or plates is not none, "--marks needs --plates"
+}
 
 Options is cli.Cli {
   layout as "LAYOUT", plates as "--plates PREFIX", center as "--center X Y"
@@ -350,6 +350,10 @@ fn run(options: Options) {
   }
 
   claim never uses files except [files.read, save_diagram, save_print, save_plates]
+
+  if options.marks is not none and options.plates is none {
+    fail bad_input("--marks needs --plates")
+  }
 
   layout_path = options.layout.path()
   print_path: Path = options.print?.path() else "lace.ppm"
