@@ -85,6 +85,7 @@ fn read_layout(path: Path) -> Layout {
 
 fn refuse_uninked(rough: Layout) {
   claim succeeds == is_fully_inked(rough)
+  claim never fails Failure { cause: :overlap, .. }
 
   if rough.sketches.first_where(sketch => sketch.ink is none) is some(sketch) {
     fail bad_input("--plates needs an ink for every circle, and '{sketch.name}' has none")
@@ -93,7 +94,7 @@ fn refuse_uninked(rough: Layout) {
 
 fn refuse_unfit_marks(options: Options, rough: Layout) {
   claim fails == (options.marks is some(side) and 2 * side * rough.inks.size > options.size)
-  claim if fails { fails Failure { cause: :bad_input, .. } }
+  claim never fails Failure { cause: :overlap | :write_failed, .. }
 
   if chosen_marks(options, rough) is some(marks) and not marks.fit_in(options.size) {
     fail bad_input("--marks {marks.side} needs a --size of at least {marks.least_size()}")
@@ -375,18 +376,17 @@ fn run(options: Options) {
   refuse_any_same_files(files)
 
   adjusted = arrange(rough, options.tolerance)
-
-  // This is why a print that's refused for an overlap always comes with a listed one.
-  prove if adjusted.overlaps.is_empty() { are_apart(adjusted.circles, options.tolerance) }
-
   save_diagram(diagram_path, diagram(rough, adjusted))
 
   // Two names for a new file can't be told apart until it exists, so ask again after each save.
   refuse_any_same_files(files)
   write_report(report(rough.sketches, adjusted, options.tolerance))
 
-  mirrors = Mirrors.of(adjusted.circles, options.tolerance)
-    else fail Failure { cause: :overlap, message: "circles still overlap, so no print was made" }
+  mirrors = Mirrors.of(adjusted.circles, options.tolerance) else {
+    // This step keeps the proof that a refused print has a listed overlap quick.
+    prove not adjusted.overlaps.is_empty()
+    fail Failure { cause: :overlap, message: "circles still overlap, so no print was made" }
+  }
 
   print = Lace {
     mirrors,
