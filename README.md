@@ -106,53 +106,52 @@ stopped them, 2 for a mistake in the layout or the options, and 3 if something c
 
 ## What's proved
 
-Each point ends with where its proof stops.
-
 - **Your layout and options are the ones that are used.** The file that you name is read, and is
   adjusted once, to the tolerance that you asked for. The report, the diagram and the print are all
-  made from that one result. Understanding the layout's text and the command line is only tested.
-- **A pinned circle keeps exactly its center and its size** in that result. Writing its numbers and
-  drawing it are only tested.
-- **No circle is more than ten times larger or smaller than you sketched it** in that result. Writing
-  its radius and drawing it are only tested, and so is that a contact within the limit gets met.
-- **The report lists just the requested pairs that don't touch, and just the pairs that overlap.** It
-  has a line for each of those and for each circle, and a run puts nothing else on standard output but
-  the plate lines. The circles were settled only for contacts that they meet. The distance between two
-  circles, what counts as touching, and all that a line says of its circles are only tested.
-- **An overlap stops the print just when one is listed.** A print is saved only if no two circles
-  overlap beyond the tolerance. That's checked on every run, and it's proved that the check covers
-  every pair, can't be skipped and agrees with the report. So exit code 1 always comes with a listed
-  pair and the diagram, and 0 with none and with every picture saved. Once the report is out, nothing
-  else keeps the print from being tried, such as an unmet contact or circles that count as touching.
-  Measuring an overlap is only tested.
+  made from that one result.
+- **A pinned circle keeps exactly its center and its size.**
+- **No circle is more than ten times larger or smaller than you sketched it.**
+- **The report lists just the requested pairs that don't touch, and just the pairs that overlap.** Its
+  only other lines are one for each circle and one for each plate. That a contact gets met when it
+  could be is only tested.
+- **An overlap stops the print just when one is listed.** Overlaps are checked on every run, and it's
+  proved that the check covers every pair and can't be skipped. Exit code 1 always comes with a listed
+  overlap and the diagram, and 0 with no overlap and every picture saved. Neither an unmet contact nor
+  circles that count as touching can stop the print.
 - **No point is reflected through the same circle twice in a row.** It's reflected only through a
-  circle that contains it, and goes on until no other circle does or it reaches your limit. The
-  formulas for containing and reflecting are only tested.
-- **Each pixel is colored by its own reflections.** A glossy one is a blend of four points, each of
-  which is shaded by its own sequence and no other's. A flat one follows its center, by the three
-  rules above. Each circle has the ink that you gave it, and the paper is yours. Every row is handed
-  on once and in order, at the size that you asked for. Which part of the plane is shown, which
-  circles are a place's walls, which glossy color a sequence gets, the blending, and that the file
-  holds just its header and those rows are only tested.
+  circle that contains it, and goes on until no other circle does or it reaches your limit.
+- **Each pixel of the lace is colored by its own reflections.** A glossy pixel blends four points, and
+  a flat one follows its center, by the three rules under Plates. Each circle has the ink that you gave
+  it, and the paper and the print's size are the ones that you asked for.
 - **Laid over one another in their inks, on your paper, the plates give exactly the print.** Each is
   pure black and white, and no pixel is black on two. With `--plates`, nothing is saved unless every
-  circle has an ink. Turning a color into its three bytes is only tested.
-- **Each plate's line gives exactly the number of black pixels in its rows.** The lines are in the
-  order of the inks, and come only once the print and every plate are saved. That a failed save leaves
-  no plate half written is only tested.
+  circle has an ink.
+- **Each plate's line gives exactly its number of black pixels.** The lines are in the order of the
+  inks, and come only once the print and every plate are saved.
 - **With `--marks`, every plate has its four squares, whole, just where the print shows them.** They
   have the size that you asked for and the order of your inks, and outside the bars every pixel is as
-  it would be without them. The two points above hold with marks too. Nothing is saved or reported
-  unless there are plates and the bars fit. Refusing a bad N, and the messages, are only tested.
+  it would be without them. The two points above hold with marks too. If the bars don't fit, or you
+  leave out `--plates`, nothing is saved or reported.
 - **Each picture is saved at the path that you give for it,** and each plate at the one for its ink.
   The default names, and how a plate's name is put together, are only tested.
 - **No picture is saved over your layout, nor over another picture of the same run.** That's checked
   on every run, by asking the system whether two paths lead to one file. It's proved that no save can
   skip the check, and that nothing else changes a file. That the check sees through links is only
-  tested, and it can't cover a link that another program changes during the run.
+  tested, and it can miss a link that another program makes or changes during the run.
 
-The proofs don't show that a run ends without a panic, or that a good layout is accepted. They're
-about the computer's rounded numbers, and not exact geometry.
+These rules rely on some jobs that are only tested:
+
+- Understanding the layout's text and the command line, and refusing mistakes in them.
+- The geometry: how far apart two circles are, whether that counts as a touch or an overlap, whether a
+  circle contains a point, and where it reflects it.
+- Finding the closed gaps and their walls. So it isn't proved that every gap gets its pearl, and the
+  print and the plates can agree and still both lack one.
+- Choosing which part of the plane is shown, and working out and blending the glossy colors.
+- Writing it all out: the names and measurements in the report, the messages, the diagram, and the
+  bytes of the print and plate files. That includes leaving no picture half written if a save fails.
+
+The proofs don't show that a run ends, or that it never crashes. They're about the computer's rounded
+numbers, and not exact geometry.
 
 ## What's only tested
 
