@@ -1,6 +1,7 @@
 // These tests run the real main on a simulated machine.
 import file_details
 import random
+import sim
 import server/scenarios { CommandResult, read_file, read_file_bytes, run_command, write_file }
 import ./packings { Packing }
 
@@ -539,6 +540,53 @@ test "a plate never replaces another that the same run made" with scenarios {
     }
 
     expect black_count_of(target) == 8
+  })
+}
+
+// Runs the command, and makes a link just before its file operation of this number, if `is_due`
+// then says to. Also returns whether it made the link.
+fn run_and_link(
+  arguments: Str,
+  operation: Int,
+  target: Str,
+  at: Str,
+  is_due: concurrent fn() -> Bool,
+) -> (CommandResult, Bool) {
+  (outcome, is_linked) = sim.pause_at_file_operation(
+    operation,
+    1m,
+    () => run_lace(arguments),
+    _ => {
+      if not is_due() { return false }
+      make_link(system.any_path(target), system.any_path(at))
+      true
+    },
+  )
+
+  if operation == last_operation { expect is_linked is none }  // So none was left out.
+  (outcome, is_linked == true)
+}
+
+const last_operation = 250
+
+fn is_saved(path: Str) -> Bool { read_file_bytes(path) is not none }
+
+test "a plate that's linked to the layout during the run is refused" with scenarios {
+  operation = each(1..=last_operation)
+  with_layout(inked_gasket, () => {
+    (outcome, is_linked) = run_and_link(
+      "in --plates k",
+      operation,
+      "in",
+      "k-ochre-2.ppm",
+      () => is_saved("k-madder.ppm") and not is_saved("k-indigo.ppm"),
+    )
+    if not is_linked { return }
+    expect read_file("in") == inked_gasket
+    expect outcome == CommandResult {
+      ..refusal("the layout and the ochre-2 plate can't be the same file"),
+      stdout: exact_gasket,
+    }
   })
 }
 
