@@ -51,6 +51,10 @@ claim never uses files except [files.read, io.save, io.save_with]
 claim before io.save(path, _) { is_not_the_layout(path) }
 claim before io.save_with(path, _, _) { is_not_the_layout(path) }
 
+// A link can be made at any time, so that's asked again after whatever may have taken a while.
+claim before io.save(path, _) { is_still_not_the_layout(path) }
+claim before io.save_with(path, _, _) { is_still_not_the_layout(path) }
+
 // Nor does the print or a plate replace an earlier picture. That's asked once the picture exists.
 claim before io.save_with(path, _, _) {
   after io.save(diagram_path, _) returned _ { io.is_same_file(diagram_path, path) returned false }
@@ -63,6 +67,18 @@ claim before io.save_with(path, _, _) {
 spec fn is_not_the_layout(path: Path) -> Bool {
   last cli.read<Options> returned options
     and io.is_same_file(options.layout.path(), path) returned false
+}
+
+spec fn is_still_not_the_layout(path: Path) -> Bool {
+  last cli.read<Options> returned options and {
+    source = options.layout.path()
+    (after arrange returned _ { io.is_same_file(source, path) returned false })
+      and (after diagram returned _ { io.is_same_file(source, path) returned false })
+      and (after chosen_frame returned _ { io.is_same_file(source, path) returned false })
+      and (after io.write_stdout returned _ { io.is_same_file(source, path) returned false })
+      and (after io.save returned _ { io.is_same_file(source, path) returned false })
+      and (after io.save_with returned _ { io.is_same_file(source, path) returned false })
+  }
 }
 
 fn bad_input(message: Str) -> Failure { Failure { cause: :bad_input, message } }

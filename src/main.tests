@@ -590,6 +590,21 @@ test "a plate that's linked to the layout during the run is refused" with scenar
   })
 }
 
+test "no plate replaces an earlier file, if it's linked before the picture ahead of it is saved"
+    with scenarios {
+  (target, role) = each(("in", "layout"), ("circles.svg", "diagram"), ("lace.ppm", "print"))
+  (ahead, ink) = each(("lace.ppm", "madder"), ("k-madder.ppm", "indigo"))
+  operation = each(1..=last_operation)
+  with_layout(inked_gasket, () => {
+    (outcome, is_linked) =
+      run_and_link("in --plates k", operation, target, "k-{ink}.ppm", () => not is_saved(ahead))
+    expect read_file("in") == inked_gasket
+    if not is_linked { return }
+    expect outcome.exit_code == 2 and not outcome.stdout.contains("plate")
+    expect outcome.stderr == "lace: the {role} and the {ink} plate can't be the same file\n"
+  })
+}
+
 test "a plate is saved where its link leads" with scenarios {
   with_layout(inked_gasket, () => {
     write_file("press/other", "")
