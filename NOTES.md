@@ -11,7 +11,8 @@ None.
 4. No pixel is reflected through the same circle twice in a row.
 5. A pixel is only reflected through a circle that contains it, and goes on until it escapes or
    reaches the limit on reflections. Its color comes from its own reflections.
-6. My layout file is never overwritten, even through a link.
+6. My layout file is never overwritten, even through a link. If a picture's name leads to it by the
+   time that its saving begins, the run stops with exit code 2, and gives no plate lines.
 7. No circle comes out more than ten times larger or smaller than I sketched it.
 8. Laid over one another in their inks, on my paper, the plates give exactly the print, and no pixel
    is black on two plates.

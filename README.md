@@ -135,9 +135,12 @@ stopped them, 2 for a mistake in the layout or the options, and 3 if something c
 - **Each picture is saved at the path that you give for it,** and each plate at the one for its ink.
   The default names, and how a plate's name is put together, are only tested.
 - **No picture is saved over your layout, nor over another picture of the same run.** That's checked
-  on every run, by asking the system whether two paths lead to one file. It's proved that no save can
-  skip the check, and that nothing else changes a file. That the check sees through links is only
-  tested, and it can miss a link that another program makes or changes during the run.
+  just before each picture's saving begins, by asking the system whether two paths lead to one file.
+  It's proved that no save can skip the check, that the layout is checked again after the adjusting,
+  the report and each earlier save, and that nothing else changes a file. That the check sees through
+  links is only tested. It can miss a link that another program makes in the instant between the check
+  and the start of the save. And it knows the layout by the name that you gave, so it doesn't protect
+  one that you move or rename during the run.
 
 These rules rely on some jobs that are only tested:
 

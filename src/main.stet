@@ -189,7 +189,8 @@ fn save_print(path: Path, print: Lace) {
 }
 
 // Each plate is traced afresh, so that memory doesn't grow with the size or the number of inks.
-fn save_plates(files: [NamedFile], print: Lace, rough: Layout) -> List<Int> {
+// `others` are the rest of the run's files, which no plate may replace.
+fn save_plates(files: [NamedFile], print: Lace, rough: Layout, others: [NamedFile]) -> List<Int> {
   // Each ink's plate is saved in turn, and its own black pixels are counted.
   claim before save_picture(path, picture) {
     ink = save_picture.calls.size
@@ -221,6 +222,7 @@ fn save_plates(files: [NamedFile], print: Lace, rough: Layout) -> List<Int> {
       any earlier in files[..index] { earlier.path == saved }
     }
 
+    refuse_same_file(others, file)
     refuse_same_file(files[..index], file)
     black_counts.push(save_picture(file.path, plate_for(print, rough, index)))
   }
@@ -340,10 +342,12 @@ fn run(options: Options) {
 
   claim before io.write_stdout(_) { save_diagram returned _ }
 
-  // Once the report is out, only an overlap keeps the print from being tried.
+  // Once the report is out, only an overlap or the check of its name keeps the print from being
+  // tried.
   claim before save_print(_, _) { io.write_stdout returned _ }
   claim fails Failure { cause: :overlap, .. }
     or not (io.write_stdout returned _)
+    or refuse_same_file failed _
     or save_print called
 
   // A run that succeeds has left nothing out.
@@ -372,10 +376,10 @@ fn run(options: Options) {
     fail bad_input("--marks needs --plates")
   }
 
-  layout_path = options.layout.path()
-  print_path: Path = options.print?.path() else "lace.ppm"
-  diagram_path: Path = options.diagram?.path() else "circles.svg"
-  rough = read_layout(layout_path)
+  layout_file = NamedFile { path: options.layout.path(), role: "the layout" }
+  diagram_file = NamedFile { path: options.diagram?.path() else "circles.svg", role: "the diagram" }
+  print_file = NamedFile { path: options.print?.path() else "lace.ppm", role: "the print" }
+  rough = read_layout(layout_file.path)
   var plate_files = List<NamedFile>()
   if options.plates is some(prefix) {
     refuse_unfit_marks(options, rough)
@@ -383,16 +387,14 @@ fn run(options: Options) {
     plate_files = rough.inks.map(ink => plate_file(prefix.path(), ink))
   }
 
-  var files: List<NamedFile> = [
-    NamedFile { path: layout_path, role: "the layout" },
-    NamedFile { path: diagram_path, role: "the diagram" },
-    NamedFile { path: print_path, role: "the print" },
-  ]
+  var files: List<NamedFile> = [layout_file, diagram_file, print_file]
   files.extend(plate_files)
   refuse_any_same_files(files)
 
   adjusted = arrange(rough, options.tolerance)
-  save_diagram(diagram_path, diagram(rough, adjusted))
+  svg = diagram(rough, adjusted)
+  refuse_same_file([layout_file], diagram_file)
+  save_diagram(diagram_file.path, svg)
 
   // Two names for a new file can't be told apart until it exists, so ask again after each save.
   refuse_any_same_files(files)
@@ -413,10 +415,11 @@ fn run(options: Options) {
     marks: chosen_marks(options, rough),
   }
 
-  save_print(print_path, print)
+  refuse_same_file([layout_file, diagram_file], print_file)
+  save_print(print_file.path, print)
   if options.plates is none { return }
   refuse_any_same_files(files)
-  black_counts = save_plates(plate_files, print, rough)
+  black_counts = save_plates(plate_files, print, rough, [layout_file, diagram_file, print_file])
   write_report(plate_lines(rough.inks, black_counts, options.size))
 }
 
