@@ -53,3 +53,23 @@ test "each circle and each contact gets its own mark, where it was adjusted to" 
     "</svg>",
   ]
 }
+
+// Returns the number in this attribute of each line that starts this way.
+fn numbers(svg: Str, start: Str, attribute: Str) -> List<F64> {
+  svg.lines().filter(line => line.starts_with(start)).map(line => {
+    rest = line.cut_text(" {attribute}='").1 else panic("there's no {attribute} in {line}")
+    rest.cut('\'').0.to_float() else panic("{attribute} isn't a number in {line}")
+  })
+}
+
+test "beside a huge circle, two that overlap are drawn apart, named and outlined in red" {
+  svg = diagram_of("circle floor 0 -1e5 1e5 pinned\ncircle a 0 2 1 pinned\ncircle b 1 2 1 pinned")
+  unit = 800.0 / (1.1 * 200_003.0)
+  [a, b] = numbers(svg, "<g stroke='red'", "cx") else panic("two circles are red")
+  expect numbers(svg, "<g stroke='red'", "r").all(radius => radius.is_near(unit, unit / 100.0))
+  expect (b - a).is_near(unit, unit / 50.0)
+  expect numbers(svg, "<text", "font-size").count(font_size => font_size > 0.0) == 3
+
+  // An outline that grew with the zoom would be hundreds of times as wide as they are.
+  expect svg.contains("vector-effect: non-scaling-stroke")
+}
