@@ -1,3 +1,4 @@
+import random
 import ./arrangement { arrange }
 import ./layout { parse }
 
@@ -72,4 +73,41 @@ test "beside a huge circle, two that overlap are drawn apart, named and outlined
 
   // An outline that grew with the zoom would be hundreds of times as wide as they are.
   expect svg.contains("vector-effect: non-scaling-stroke")
+}
+
+// Returns circles with radii up to 1e10 times apart, in a square that's up to ten times as wide as
+// the largest. Each has a contact with the one before it, and some have very long names.
+fn strewn(seed: u32) -> Layout {
+  var rng = random.new(seed), rough = Layout { sketches: [], contacts: [] }
+  (largest, ratio) = (F64(10).powi(rng.below(13) - 2), F64(10).pow(F64(rng.below(41)) / 4.0))
+  spread = 18.0 * largest * rng.float()
+  for index in 0..2 + rng.below(6) {
+    radius = largest / ratio.pow(if index < 2 { F64(index) } else { rng.float() })
+    circle = Circle(spread * (rng.float() - 0.5), spread * (rng.float() - 0.5), radius)
+    rough.sketches.push(Sketch { name: "n".repeat(Int(10).pow(rng.below(4))), circle })
+    if index > 0 {
+      rough.contacts.push(geometry.Pair { first: index - 1, second: index })
+    }
+  }
+
+  rough
+}
+
+test "every circle is drawn to within a hundredth of its radius, and no mark has a size of 0" (
+  seed: u32,
+) {
+  rough = strewn(seed)
+  circles = rough.sketches.map(sketch => sketch.circle)
+  svg = diagram(rough, Arrangement { circles, unmet: [], overlaps: [] }).replace("\"", "'")
+  (xs, ys, radii) = (numbers(svg, "<g", "cx"), numbers(svg, "<g", "cy"), numbers(svg, "<g", "r"))
+  view = Frame.around(circles)
+  for index, circle in circles {
+    offset = (circle.center - view.center).scale(800.0 / view.width)
+    expect (xs[index] - 400.0 - offset.x).hypot(ys[index] - 400.0 + offset.y)
+      <= radii[index] / 100.0
+    expect radii[index].is_near(circle.radius * 800.0 / view.width, radii[index] / 100.0)
+  }
+
+  expect numbers(svg, "<text", "font-size").count(font_size => font_size > 0.0) == circles.size
+  expect numbers(svg, "<circle", "r").count(radius => radius > 0.0) == rough.contacts.size
 }
