@@ -24,6 +24,10 @@ None.
 12. Outside the bars, every pixel is as it would be without `--marks`.
 13. A run without `--marks` keeps the report and the pictures that it had before there were marks,
     byte for byte.
+14. Every circle is in the diagram, within the limit that README.md gives.
+
+Rules 10 and 13 give way just as far as the later rules need. The four example layouts keep their
+reports and pictures.
 
 ## Other rules
 - Free circles that overlap are pushed apart, even if they weren't asked to touch. A circle inside
@@ -51,6 +55,8 @@ None.
   file that doesn't exist yet are refused only once the first has been saved.
 - A plate whose name is a link is saved where the link leads, as the print is.
 - A pair that was asked to touch and overlaps instead is listed both as unmet and as an overlap.
+- The diagram's numbers are in hundredths of a pixel, unless a circle or a name is too small for that.
+  Then they all have every digit, and a contact's dot shrinks if it would hide another circle.
 - A circle with no ink takes one of seven colors by its place among all the circles, inked or not.
 - Naming a circle twice on one `ink` line inks it twice, which is a mistake.
 - The same layout and options always give the same pictures.

@@ -99,7 +99,11 @@ Once the print and every plate are saved, it ends with each plate's number of bl
     plate madder: 17 of 64 pixels
 
 In the diagram, pinned circles are gray, contacts are dots, unmet contacts are red dashes and
-overlapping circles are outlined in red.
+overlapping circles are outlined in red. It shows the whole layout, so beside a huge circle you have
+to zoom in to see the others. Its lines then stay thin. No circle, name or dot has a size of 0, and each
+circle is placed and sized to within a hundredth of its drawn radius. That holds while the layout is at
+most 1e12 times as wide as its smallest radius, so it covers radii 1e10 times apart in a layout ten
+times as wide as its largest circle. Your viewer may give out sooner: a browser keeps about seven digits.
 
 The exit code is 0 if the print and any plates were made, even with unmet contacts. It's 1 if an overlap
 stopped them, 2 for a mistake in the layout or the options, and 3 if something couldn't be written.
@@ -172,4 +176,4 @@ numbers, and not exact geometry.
   in many views and at several limits. The gaps, the inks and the pearls' shape and shine, which that
   version shares, have tests of their own. So do `--center`, `--zoom`, and the ivory of a pixel that's
   given up.
-- The diagram's marks, and which failures exit with 2 and which with 3.
+- The diagram's marks and how exactly they're placed, and which failures exit with 2 and which with 3.

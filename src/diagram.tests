@@ -75,12 +75,12 @@ test "beside a huge circle, two that overlap are drawn apart, named and outlined
   expect svg.contains("vector-effect: non-scaling-stroke")
 }
 
-// Returns circles with radii up to 1e10 times apart, in a square that's up to ten times as wide as
-// the largest. Each has a contact with the one before it, and some have very long names.
+// Returns circles with radii up to 1e10 times apart, in a square that's up to 100 times the largest
+// radius. Each has a contact with the one before it, and some have very long names.
 fn strewn(seed: u32) -> Layout {
   var rng = random.new(seed), rough = Layout { sketches: [], contacts: [] }
   (largest, ratio) = (F64(10).powi(rng.below(13) - 2), F64(10).pow(F64(rng.below(41)) / 4.0))
-  spread = 18.0 * largest * rng.float()
+  spread = 98.0 * largest * rng.float()
   for index in 0..2 + rng.below(6) {
     radius = largest / ratio.pow(if index < 2 { F64(index) } else { rng.float() })
     circle = Circle(spread * (rng.float() - 0.5), spread * (rng.float() - 0.5), radius)
@@ -110,4 +110,10 @@ test "every circle is drawn to within a hundredth of its radius, and no mark has
 
   expect numbers(svg, "<text", "font-size").count(font_size => font_size > 0.0) == circles.size
   expect numbers(svg, "<circle", "r").count(radius => radius > 0.0) == rough.contacts.size
+}
+
+test "the dot between two huge circles doesn't hide a bead in their slit" {
+  svg = diagram_of("circle a -1e6 0 1e6\ncircle b 1e6 0 1e6\ncircle c 0 1500 1\ntouch a b")
+  [.., bead_y] = numbers(svg, "<g", "cy") else panic("there are circles")
+  expect numbers(svg, "<circle", "cy")[0] - numbers(svg, "<circle", "r")[0] > bead_y
 }
