@@ -799,3 +799,25 @@ test "the listed circles meet the tolerance, whatever it is and whatever their s
   contacts = packing.contacts.map(pair => "touch c{pair.first} c{pair.second}\n").join("")
   expect_report_can_be_pinned(circles, contacts, F64(10).powi(-1 - rng.below(9)))
 }
+
+test "a pearl on a huge floor is on its plate, wherever the floor is declared" with scenarios {
+  var circles: List<Text> = ["circle a 0 1 1\n", "circle b 2 1 1\n"]
+  circles.insert(each(0..3), "circle floor 0 -100000000 100000000 pinned\n")
+  with_layout(circles.join("") + "ring floor a b\nink red #b8323c floor a b\n", () => {
+    expect run_command("in --size 100 --plates p")
+      == CommandResult { stdout: circles.join("") + "plate red: 3208 of 10000 pixels\n" }
+  })
+}
+
+test "a gasket on a huge floor has all its pearls, in either order" with scenarios {
+  floor = "circle floor 0 -1000000000 1000000000 pinned\n"
+  (a, b, c) =
+    ("circle a 0 4 4 pinned\n", "circle b 12 9 9 pinned\n", "circle c 4.8 1.44 1.44 pinned\n")
+  circles = each([floor, a, b, c], [c, floor, b, a]).join("")
+  rest = "ring floor a b\ntouch c floor a b\nink red #b8323c floor a\nink blue #1f3a5f b c\n"
+  with_layout(circles + rest, () => {
+    expect run_command("in --size 20 --plates p") == CommandResult {
+      stdout: circles + "plate red: 90 of 400 pixels\nplate blue: 85 of 400 pixels\n",
+    }
+  })
+}
