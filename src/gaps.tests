@@ -72,6 +72,34 @@ test "no tolerance changes a gap that three mirrors close off exactly" (seed: u3
   }
 }
 
+test "beside a huge mirror every gap is closed, in any order and at any angle" (seed: u32) {
+  var rng = random.new(seed)
+  huge = F64(10).pow(10.0 - F64(rng.below(9)) / 2.0)
+  other = rng.choice([1.0, 1.0, huge.sqrt(), huge]) else panic("there are choices")
+  largest = rng.choice([10.0, 10.0, huge]) else panic("there are choices")
+  packing = Packing.draw_on(edit rng, other, huge, largest)
+  turn = tau * rng.float()
+  circles = packing.circles.map(circle => Circle {
+    ..circle,
+    center: circle.center.rotate(vec2(turn.cos(), turn.sin())),
+  })
+
+  var order: List<Size> = List.filled_by(circles.size, index => index)
+  rng.shuffle(edit order)
+  mirrors = Mirrors.of(order.map(index => circles[index]), 0.001) else panic("they overlap")
+  gaps = Gaps.between(mirrors)
+  for trio in packing.trios() {
+    pearl = pearl_between(circles[trio[0]], circles[trio[1]], circles[trio[2]])
+    gap = gaps.at(pearl.center)
+    expect gap.is_closed
+
+    // A later circle may have landed in this gap.
+    if circles.count(circle => circle.clearance(pearl) < 0.0) == 3 {
+      expect gap.walls.map(wall => order[wall]).sorted() == trio
+    }
+  }
+}
+
 test "a square has one gap, even if its opposite corners are within the tolerance" {
   turn = F64(each(0..20))
   circles = square.map(circle => Circle {

@@ -10,6 +10,11 @@ pub data Packing { circles: List<Circle>, contacts: List<Pair> }
 // two earlier ones that touch.
 pub fn Packing.draw(edit rng: random.Rng, largest: F64) -> Packing {
   (left, right) = (largest.pow(rng.float()), largest.pow(rng.float()))
+  Packing.draw_on(edit rng, left, right, largest)
+}
+
+// The same, but the first two circles have these radii, and touch at the origin.
+pub fn Packing.draw_on(edit rng: random.Rng, left: F64, right: F64, largest: F64) -> Packing {
   var circles: List<Circle> = [Circle(-left, 0.0, left), Circle(right, 0.0, right)]
   var contacts: List<Pair> = [Pair { first: 0, second: 1 }]
   for _ in 0..1 + rng.below(10) {
