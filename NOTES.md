@@ -25,6 +25,8 @@ None.
 13. A run without `--marks` keeps the report and the pictures that it had before there were marks,
     byte for byte.
 14. Every circle is in the diagram, within the limit that README.md gives.
+15. Every closed gap gets its pearl, in whatever order I declare the circles, at least for radii up to
+    1e10 times apart.
 
 Rules 10 and 13 give way just as far as the later rules need. The four example layouts keep their
 reports and pictures.

@@ -38,8 +38,9 @@ met within that limit is given up and listed. If one that you meant is listed, s
 its intended size, and near the circles that it should touch. A circle that can't get clear of the
 others within the limit is moved out to the right of them all.
 
-Radii some 1e12 times apart are accepted, but a gap can then pass for a touch, and the report may not
-paste back. Hundreds of circles with impossible contacts may take minutes.
+For a straight mirror, use a huge circle. Every closed gap has its pearl for radii up to 1e10 times
+apart. Radii some 1e12 times apart are accepted, but a gap can then pass for a touch, and the report may
+not paste back. Hundreds of circles with impossible contacts may take minutes.
 
 ## Plates
 

@@ -96,10 +96,13 @@ fn counterclockwise_neighbors(mirrors: Mirrors) -> List<List<Size>> {
 // that joined them could then cross others, and the graph would have no faces. So they're joined
 // only if no other mirror is as near the slit as they are, which makes this a Gabriel graph.
 fn is_parted(circles: [Circle], pair: Pair) -> Bool {
-  (one, other) = (circles[pair.first], circles[pair.second])
-  lead = (one.radius.powi(2) - other.radius.powi(2)) / (other.center - one.center).length_squared()
-  slit = one.center.mix(other.center, (1.0 + lead) / 2.0)
-  own = power(one, slit)
+  // The slit's power is the same from both, but from a huge one, rounding would swamp it.
+  var small = circles[pair.first], large = circles[pair.second]
+  if large.radius < small.radius { swap(edit small, edit large) }
+  lead =
+    (small.radius.powi(2) - large.radius.powi(2)) / (large.center - small.center).length_squared()
+  slit = small.center.mix(large.center, (1.0 + lead) / 2.0)
+  own = power(small, slit)
   for index, circle in circles {
     if not pair.has(index) and power(circle, slit) <= own + tie * own.abs() { return true }
   }
