@@ -317,3 +317,12 @@ test "the closest contact is met if it could be alone, wherever a circle is wedg
   (x, y, radius) = (3.3 + 2.0 * rng.float(), 2.9 + 2.0 * rng.float(), 0.01 + rng.float())
   expect_closest_contact_wins(parse(vise + "circle d {x} {y} {radius}\ntouch d a b c"))
 }
+
+// The free circle is balanced between the others, so it has to be shaken.
+const balanced = "circle p 99 0 1 pinned\ncircle q 101 0 1 pinned\ncircle s 100 0 1\ntouch s p q\n"
+const posy: Str = embed "../examples/posy.lace"
+
+test "a contact far away changes neither a lone circle nor the posy" {
+  other = each("circle moon 20 20 5\n", posy)
+  expect arranged(balanced + other).circles == arranged(balanced).circles + arranged(other).circles
+}

@@ -821,3 +821,15 @@ test "a gasket on a huge floor has all its pearls, in either order" with scenari
     }
   })
 }
+
+test "circles that have nothing to do with a contact stay as they were sketched" with scenarios {
+  trio = exact_gasket.replace("circle d 0 8 2\n", "")
+  (moon, ring) =
+    ("circle moon 200 200 5\n", "circle p 200 0 1\ncircle q 203 0 2\ncircle s 200 4 3\n")
+  (text, expected) = each(
+    (trio + "circle d -15 -5 2\ntouch d a b c\n" + moon, exact_gasket + moon),
+    (trio + "circle d 5 25 10\ntouch d a b c\n" + ring + "ring p q s\n", exact_gasket + ring),
+    (moon + trio + "circle d 15 35 10\ntouch d a b c\n", moon + exact_gasket),
+  )
+  with_layout(text, () => { expect run_lace("in") == CommandResult { stdout: expected } })
+}
