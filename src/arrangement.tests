@@ -326,3 +326,53 @@ test "a contact far away changes neither a lone circle nor the posy" {
   other = each("circle moon 20 20 5\n", posy)
   expect arranged(balanced + other).circles == arranged(balanced).circles + arranged(other).circles
 }
+
+// Shuffles two layouts together, keeping the order within each. Also returns the positions that
+// each one's circles get.
+fn interleaved(layouts: [Layout; 2], seed: u32) -> (Layout, List<List<Size>>) {
+  var sides = List.filled(layouts[0].sketches.size, 0) + List.filled(layouts[1].sketches.size, 1)
+  var rng = random.new(seed)
+  rng.shuffle(edit sides)
+  var whole = Layout { sketches: [], contacts: [] }, positions = List.filled(2, List<Size>())
+  for position, side in sides {
+    whole.sketches.push(layouts[side].sketches[positions[side].size])
+    positions[side].push(position)
+  }
+
+  for side, part in layouts {
+    for pair in part.contacts {
+      (first, second) = (positions[side][pair.first], positions[side][pair.second])
+      whole.contacts.push(Pair { first, second })
+    }
+  }
+
+  (whole, positions)
+}
+
+test "whatever is sketched, parts that are far apart come out as they would alone" (
+  near: Scribbles,
+  far: Scribbles,
+  seed: u32,
+) {
+  var layouts = [layout_of(near), layout_of(far)]
+  for edit sketch in layouts[1].sketches { sketch.circle.center.y += 10_000.0 }
+  (whole, positions) = interleaved(layouts, seed)
+  circles = arrange(whole, tolerance).circles
+  for side, part in layouts {
+    // Where a wedged circle starts again depends on all the others.
+    if lift_out_wedged(part.sketches, tolerance) != part.sketches { continue }
+    expect positions[side].map(position => circles[position]) == arrange(part, tolerance).circles
+  }
+}
+
+test "a contact that's given up doesn't join two parts" {
+  adjusted = arranged(gasket + balanced + "touch {each("left", "heart")} p")
+  expect adjusted.unmet.size == 1
+  expect adjusted.circles == arranged(gasket).circles + arranged(balanced).circles
+}
+
+test "a wedged circle starts again to the right of every part, and moves no other" {
+  rough = parse(vise + "circle wedged 4.3 3.9 0.1\ncircle moon 200 200 5\n")
+  [.., wedged, moon] = arrange(rough, tolerance).circles else panic("there are five circles")
+  expect wedged.center.x - wedged.radius > 205.0 and moon == Circle(200.0, 200.0, 5.0)
+}
