@@ -27,6 +27,8 @@ None.
 14. Every circle is in the diagram, within the limit that README.md gives.
 15. Every closed gap gets its pearl, in whatever order I declare the circles, at least for radii up to
     1e10 times apart.
+16. Parts of my layout that never meet don't change one another. Each comes out as it would alone,
+    except that a wedged circle starts again to the right of all the others.
 
 Rules 10 and 13 give way just as far as the later rules need. The four example layouts keep their
 reports and pictures.
@@ -36,6 +38,9 @@ reports and pictures.
   another overlaps it.
 - A circle that can't get clear within the size limit is wedged, and starts again to the right of all
   the others, so the limit never costs a print.
+- Circles are in one part if a contact that's kept joins them, even through a pinned circle, or if they
+  overlap in the sketch. Parts that overlap once they're adjusted have met, and are adjusted again as
+  one. Only passing over another part on the way doesn't count.
 - A circle that would resize too much to meet a contact or get clear moves instead, if it can.
 - The search doesn't look along the size limit, so it can list a contact that could just be met there.
 - When contacts conflict, those sketched closest to touching win. One that's given up has no effect
@@ -46,7 +51,8 @@ reports and pictures.
   them.
 - The report gives a pinned circle exactly, and a free one to at least seven digits, with as many more
   as the tolerance needs, so that its line can be pasted back and pinned. A radius is given exactly
-  if rounding would take it past the size limit.
+  if rounding would take it past the size limit. The layout's smallest circle sets the number of
+  digits, even for another part.
 - A run that's interrupted leaves the print or plate that it was saving as it was, and may leave a
   hidden partial file beside it until that picture is next saved.
 - An overlap still saves the diagram, and leaves any earlier print and plates as they were.

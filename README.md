@@ -38,6 +38,9 @@ met within that limit is given up and listed. If one that you meant is listed, s
 its intended size, and near the circles that it should touch. A circle that can't get clear of the
 others within the limit is moved out to the right of them all.
 
+Parts of a layout that have no contact between them, and don't run into one another, each come out as
+they would alone.
+
 For a straight mirror, use a huge circle. Every closed gap has its pearl for radii up to 1e10 times
 apart. Radii some 1e12 times apart are accepted, but a gap can then pass for a touch, and the report may
 not paste back. Hundreds of circles with impossible contacts may take minutes.
@@ -168,6 +171,7 @@ numbers, and not exact geometry.
   The search starts from your sketch, so it can miss an arrangement that's far from it or close to the
   size limit, or now and then one whose sizes differ enormously. It then lists the contacts that it
   gave up.
+- That parts which never meet don't change one another.
 - That the closest contact wins a conflict, that the listed circles still touch when they're pasted
   back, and that the default view holds the whole lace.
 - That a layout with no inks or paper keeps its report and its glossy print, and that inks change

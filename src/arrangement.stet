@@ -2,6 +2,7 @@
 import ./geometry { Circle, Pair, Tolerance, is_in_order, pairs_where }
 import ./layout { Layout, Sketch }
 import ./mirrors { are_apart }
+import ./parts { Part, Partition, collisions }
 import ./settling { Approach, approaches, keeps_pins, settle }
 
 pub data Arrangement {
@@ -27,7 +28,7 @@ pub fn arrange(layout: Layout, tolerance: Tolerance) -> Arrangement {
   }
 
   // The circles are settled only for contacts that they meet, so an unmet one doesn't pull on them.
-  claim was_settled_for_met_contacts(result.circles, tolerance)
+  claim was_adjusted_for_met_contacts(result.circles, tolerance)
 
   // Every two circles that overlap are listed once, and nothing else is.
   claim is_in_order(result.overlaps)
@@ -60,29 +61,59 @@ spec fn keeps_sizes(sketches: [Sketch], circles: [Circle]) -> Bool {
   }
 }
 
-// An impossible contact would pull every circle near it out of true. So this keeps only contacts
-// that can all be met together, and favors those that were sketched closest to touching.
+// When contacts conflict, this favors those that were sketched closest to touching.
 fn meet_most_contacts(layout: Layout, tolerance: Tolerance) -> List<Circle> {
   claim keeps_pins(layout.sketches, result)
   claim keeps_sizes(layout.sketches, result)
-  claim was_settled_for_met_contacts(result, tolerance)
+  claim was_adjusted_for_met_contacts(result, tolerance)
 
   sketches = lift_out_wedged(layout.sketches, tolerance)
-  var circles = meet_all(sketches, [], tolerance) else limit_sizes(sketches, settle(sketches, []))
-  var kept = List<Pair>()
+  drawn = sketches.map(sketch => sketch.circle)
+  contacts = layout.contacts
+    .filter(pair => is_adjustable(sketches, pair) or pair.touches(drawn, tolerance))
+    .sorted_by(pair => roughness(layout, pair))
+  meet_everywhere(sketches, contacts, tolerance)
+    else meet_everywhere(sketches, choose_in_parts(sketches, contacts, tolerance), tolerance)
+    else limit_sizes(sketches, settle(sketches, []))
+}
+
+// Returns circles that meet all these contacts without overlapping, if it can find any.
+fn meet_everywhere(sketches: [Sketch], contacts: [Pair], tolerance: Tolerance) -> List<Circle>? {
+  claim if result is some(circles) { keeps_pins(sketches, circles) }
+  claim if result is some(circles) { keeps_sizes(sketches, circles) }
+  claim if result is some(circles) { was_adjusted_for_met_contacts(circles, tolerance) }
+
+  circles = meet_in_parts(sketches, contacts, tolerance).circles
+  if fits(sketches, contacts, circles, tolerance) { circles } else { none }
+}
+
+// Each part chooses among its own contacts. Parts that then run into one another choose again as
+// one.
+fn choose_in_parts(sketches: [Sketch], contacts: [Pair], tolerance: Tolerance) -> List<Pair> {
+  var partition = Partition(sketches, contacts), choices = Map<List<Size>, List<Pair>>()
+  loop {
+    var kept = List<Pair>()
+    for part in partition.parts(contacts) {
+      kept.extend(choices.get_or_insert_by(part.members, () => {
+        choose_contacts(part.sketches(sketches), part.contacts, tolerance)
+          .map(pair => part.pair_in_whole(pair))
+      }))
+    }
+
+    if not partition.join(meet_in_parts(sketches, kept, tolerance).collisions) { return kept }
+  }
+}
+
+// An impossible contact would pull every circle near it out of true. So this keeps only contacts
+// that can all be met together, and favors those that come first.
+fn choose_contacts(sketches: [Sketch], contacts: [Pair], tolerance: Tolerance) -> List<Pair> {
+  var kept = contacts.filter(pair => not is_adjustable(sketches, pair))
 
   // A batch that fails is halved, so a few bad contacts are found without trying each in turn.
-  var batches: List<List<Pair>> = [
-    layout.contacts
-      .filter(pair => is_adjustable(sketches, pair))
-      .sorted_by(pair => roughness(layout, pair)),
-  ]
-  while batches.pop() is some(batch) {
-    invariant was_settled_for_met_contacts(circles, tolerance)
-
+  var batches: List<List<Pair>> = [contacts.filter(pair => is_adjustable(sketches, pair))]
+  while batches.pop() is some(batch) and not batch.is_empty() {
     wanted = (copy kept) + batch
-    if meet_all(sketches, wanted, tolerance) is some(better) {
-      circles = better
+    if meet_in_parts(sketches, wanted, tolerance).stuck.is_empty() {
       kept = wanted
     } else if batch.size > 1 {
       half = batch.size / 2
@@ -91,7 +122,55 @@ fn meet_most_contacts(layout: Layout, tolerance: Tolerance) -> List<Circle> {
     }
   }
 
-  circles
+  kept
+}
+
+// `collisions` are the pairs that ran into one another on the way. `stuck` are the parts that
+// couldn't be adjusted, and if there are any, the circles are unfinished.
+data Attempt { circles: List<Circle>, collisions: List<Pair>, stuck: List<Part> }
+
+// A search shakes, slows and stops for all of its circles at once, so each part gets its own. Parts
+// that then run into one another start again from their sketches, as one.
+fn meet_in_parts(sketches: [Sketch], contacts: [Pair], tolerance: Tolerance) -> Attempt {
+  claim keeps_pins(sketches, result.circles)
+  claim keeps_sizes(sketches, result.circles)
+
+  var partition = Partition(sketches, contacts), finished = Set<List<Size>>()
+  var circles = sketches.map(sketch => sketch.circle), collided = List<Pair>(), stuck = List<Part>()
+  loop {
+    invariant keeps_sizes(sketches, circles)
+
+    for part in partition.parts(contacts) {
+      invariant keeps_sizes(sketches, circles)
+
+      if finished.has(part.members) { continue }
+      finished.add(part.members)
+      if meet_all(part.sketches(sketches), part.contacts, tolerance) is some(found) {
+        for place, index in part.members {
+          invariant keeps_sizes(sketches, circles)
+
+          circles[index] = found[place]
+        }
+      } else {
+        stuck.push(part)
+      }
+    }
+
+    if not stuck.is_empty() { break }
+    latest = collisions(circles)
+    if not partition.join(latest) { break }
+    collided.extend(latest)
+  }
+
+  Attempt { circles, collisions: collided, stuck }
+}
+
+spec fn was_adjusted_for_met_contacts(circles: [Circle], tolerance: Tolerance) -> Bool {
+  was_settled_for_met_contacts(circles, tolerance)
+    or any meet_in_parts(_, wanted, _) returned attempt {
+      identical(attempt.circles[..], circles)
+        and every pair in wanted { pair.touches(circles, tolerance) }
+    }
 }
 
 spec fn was_settled_for_met_contacts(circles: [Circle], tolerance: Tolerance) -> Bool {
@@ -110,8 +189,11 @@ fn lift_out_wedged(sketches: [Sketch], tolerance: Tolerance) -> List<Sketch> {
   // The others settle differently once a circle is out, and that can wedge one of them in turn.
   var lifted = copy sketches
   for _ in sketches {
-    if meet_all(lifted, [], tolerance) is not none { break }
-    wedged = wedged_circles(lifted, tolerance)
+    stuck = meet_in_parts(lifted, [], tolerance).stuck
+    if stuck.is_empty() { break }
+    wedged = stuck.flat_map(
+      part => wedged_circles(part.sketches(lifted), tolerance).map(place => part.members[place])
+    )
     var right_edge = lifted.map(sketch => sketch.circle.center.x + sketch.circle.radius).max()
       else panic("an overlap takes two circles")
     for index, sketch in sketches {
@@ -149,7 +231,7 @@ spec fn has_same_radii(before: [Sketch], after: [Sketch]) -> Bool {
     and every i in 0..before.size { identical(after[i].circle.radius, before[i].circle.radius) }
 }
 
-// Returns circles that meet all these contacts without overlapping, if it can find any.
+// Searches for one part's circles, all together, and returns the first that fit.
 fn meet_all(sketches: [Sketch], contacts: [Pair], tolerance: Tolerance) -> List<Circle>? {
   claim if result is some(circles) { keeps_pins(sketches, circles) }
   claim if result is some(circles) { keeps_sizes(sketches, circles) }

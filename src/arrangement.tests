@@ -106,9 +106,9 @@ test "whatever is sketched, no circle is resized more than tenfold" (scribbles: 
 }
 
 // These are pinned, and each gap between them has room for a radius of 0.16.
-fn honeycomb() -> List<Sketch> {
-  List.filled_by(16, index => {
-    (row, column) = (index / 4, index % 4)
+fn honeycomb(side: Size = 4) -> List<Sketch> {
+  List.filled_by(side * side, index => {
+    (row, column) = (index / side, index % side)
     circle = Circle(F64(2 * column + row % 2), 1.732 * F64(row), 0.99)
     Sketch { name: "", circle, is_pinned: true }
   })
@@ -137,11 +137,11 @@ test "crowded circles all get clear, and none is resized more than tenfold" (see
 }
 
 test "a circle that's too large for its gap is lifted out, and a bead in its way isn't" {
-  sketches = honeycomb() + parse("circle large 2 2.31 2\ncircle bead 2 2.1 0.04").sketches
+  sketches = honeycomb(8) + parse("circle large 8 5.774 2\ncircle bead 8 5.564 0.04").sketches
   [.., large, bead] =
-    arrange(Layout { sketches, contacts: [] }, tolerance).circles else panic("there are 18 circles")
-  expect large.radius == 2.0 and large.center.x - large.radius > 8.0
-  expect bead == Circle(2.0, 2.1, 0.04)
+    arrange(Layout { sketches, contacts: [] }, tolerance).circles else panic("there are 66 circles")
+  expect large.radius == 2.0 and large.center.x - large.radius > 16.0
+  expect bead == Circle(8.0, 5.564, 0.04)
 }
 
 test "a circle that's wedged only once another is lifted out is lifted out too" {
@@ -375,4 +375,17 @@ test "a wedged circle starts again to the right of every part, and moves no othe
   rough = parse(vise + "circle wedged 4.3 3.9 0.1\ncircle moon 200 200 5\n")
   [.., wedged, moon] = arrange(rough, tolerance).circles else panic("there are five circles")
   expect wedged.center.x - wedged.radius > 205.0 and moon == Circle(200.0, 200.0, 5.0)
+}
+
+test "a part that runs into another pushes it aside, and leaves a third alone" {
+  pair = "circle a 0 0 1 pinned\ncircle b 5 0 1\ntouch a b\ncircle bystander 3 2 0.5\n"
+  adjusted = arranged(pair + balanced)
+  expect adjusted.unmet.is_empty() and adjusted.overlaps.is_empty()
+  expect adjusted.circles[2] != Circle(3.0, 2.0, 0.5)
+  expect adjusted.circles == arranged(pair).circles + arranged(balanced).circles
+}
+
+test "a contact is given up if it would take a circle onto another part's pin" {
+  adjusted = arranged(trio + "circle d 0 -5 0.5\ncircle pin 0 8 0.1 pinned\ntouch d a b c")
+  expect adjusted.unmet == [Pair { first: 2, second: 3 }] and adjusted.overlaps.is_empty()
 }
