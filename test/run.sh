@@ -120,6 +120,21 @@ expect_exit 0 "$PROGRAM" honeycomb --size 200
 test "$(grep -c '^circle' out)" -eq 1024
 test "$(wc -l < out)" -eq 1024
 
+# Plain necklaces around a pinned heart meet every contact within 10 seconds.
+for necklace in '60 5.23 50' '200 1.57 50' '300 0.52 80' '1000 0.31 50'; do
+  set -- $necklace
+  awk -v count="$1" -v radius="$2" -v heart="$3" 'BEGIN {
+    for (n = 0; n < count; n++) {
+      angle = 2 * atan2(0, -1) * n / count
+      printf "circle c%d %.2f %.2f %s\n", n, 100 * cos(angle), 100 * sin(angle), radius
+      beads = beads " c" n
+    }
+    print "ring" beads "\ncircle heart 0 0", heart, "pinned\ntouch heart" beads
+  }' > necklace
+  expect_exit 0 timeout 10 "$PROGRAM" necklace --size 1
+  if grep unmet out; then exit 1; fi
+done
+
 # A report that can't be written isn't passed over.
 expect_exit 3 sh -c '"$PROGRAM" original --print unreported.ppm >&-'
 test ! -e unreported.ppm
