@@ -1,3 +1,4 @@
+import math { pi, tau }
 import random
 import vectors { vec2 }
 import ./layout { parse }
@@ -388,4 +389,27 @@ test "a part that runs into another pushes it aside, and leaves a third alone" {
 test "a contact is given up if it would take a circle onto another part's pin" {
   adjusted = arranged(trio + "circle d 0 -5 0.5\ncircle pin 0 8 0.1 pinned\ntouch d a b c")
   expect adjusted.unmet == [Pair { first: 2, second: 3 }] and adjusted.overlaps.is_empty()
+}
+
+// Spaces equal beads at a distance of 100, to two decimals, around a heart that touches them all.
+fn necklace(count: Size, radius: F64, heart: F64) -> Layout {
+  var text = "circle heart 0 0 {heart} pinned\n", beads = ""
+  for index in 0..count {
+    angle = tau * F64(index) / F64(count)
+    (x, y) = (100.0 * angle.cos(), 100.0 * angle.sin())
+    text += "circle c{index} {x.to_fixed(2)} {y.to_fixed(2)} {radius}\n"
+    beads += " c{index}"
+  }
+
+  parse(text + "ring{beads}\ntouch heart{beads}")
+}
+
+test "a necklace meets every contact if equal beads would, within the size limit" (seed: u32) {
+  set_time_limit(120s)
+  var rng = random.new(seed)
+  (count, heart) = (3 + rng.below(38), 5.0 + 145.0 * rng.float())
+  sine = (pi / F64(count)).sin()
+  radius = heart * sine / (1.0 - sine) * F64(9).pow(2.0 * rng.float() - 1.0)
+  adjusted = arrange(necklace(count, radius, heart), tolerance)
+  expect adjusted.unmet.is_empty() and adjusted.overlaps.is_empty()
 }
