@@ -42,6 +42,8 @@ reports and pictures.
   overlap in the sketch. Parts that overlap once they're adjusted have met, and are adjusted again as
   one. Only passing over another part on the way doesn't count.
 - A circle that would resize too much to meet a contact or get clear moves instead, if it can.
+- Equal beads that are evenly spaced in a ring around a pinned heart meet every contact within 10
+  seconds, if equal beads could within the size limit. They needn't come out equal.
 - The search doesn't look along the size limit, so it can list a contact that could just be met there.
 - When contacts conflict, those sketched closest to touching win. One that's given up has no effect
   on the circles: they come out as if only the others that were kept had been asked for. It isn't

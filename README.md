@@ -170,7 +170,8 @@ numbers, and not exact geometry.
 - That contacts get met, and that free circles get clear, so that the size limit doesn't cost a print.
   The search starts from your sketch, so it can miss an arrangement that's far from it or close to the
   size limit, or now and then one whose sizes differ enormously. It then lists the contacts that it
-  gave up.
+  gave up. Plain necklaces around a pinned heart are met in seconds, even from far away, with up to
+  1,000 beads. With 2,000, it can miss one whose beads have to shrink almost to the limit.
 - That parts which never meet don't change one another.
 - That the closest contact wins a conflict, that the listed circles still touch when they're pasted
   back, and that the default view holds the whole lace.

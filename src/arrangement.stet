@@ -1,9 +1,12 @@
 // The adjusted circles, and what's still wrong with them.
-import ./geometry { Circle, Pair, Tolerance, is_in_order, pairs_where }
+import ./geometry { Circle, Pair, Tolerance, collisions, is_in_order, pairs_where }
 import ./layout { Layout, Sketch }
 import ./mirrors { are_apart }
-import ./parts { Part, Partition, collisions }
-import ./settling { Approach, approaches, keeps_pins, settle }
+import ./parts { Part, Partition }
+import ./settling { Approach, approaches, direct, keeps_pins, settle }
+
+// A search does this much work in about a third of a second.
+const brief_work = 20_000_000
 
 pub data Arrangement {
   circles: List<Circle>,  // These are in the same order as the layout's sketches.
@@ -231,8 +234,35 @@ spec fn has_same_radii(before: [Sketch], after: [Sketch]) -> Bool {
     and every i in 0..before.size { identical(after[i].circle.radius, before[i].circle.radius) }
 }
 
-// Searches for one part's circles, all together, and returns the first that fit.
+// Searches for one part's circles, all together. The cautious searches are preferred, but where
+// they tangle they can take minutes, so they get only a little time if the direct one has an
+// answer.
 fn meet_all(sketches: [Sketch], contacts: [Pair], tolerance: Tolerance) -> List<Circle>? {
+  claim if result is some(circles) { keeps_pins(sketches, circles) }
+  claim if result is some(circles) { keeps_sizes(sketches, circles) }
+  claim if result is some(circles) { was_settled_for_met_contacts(circles, tolerance) }
+
+  answer = meet_directly(sketches, contacts, tolerance)
+  max_work = if answer is none { Int.max_value() } else { brief_work }
+  meet_cautiously(sketches, contacts, tolerance, max_work) else answer
+}
+
+fn meet_directly(sketches: [Sketch], contacts: [Pair], tolerance: Tolerance) -> List<Circle>? {
+  claim if result is some(circles) { keeps_pins(sketches, circles) }
+  claim if result is some(circles) { keeps_sizes(sketches, circles) }
+  claim if result is some(circles) { was_settled_for_met_contacts(circles, tolerance) }
+
+  if not contacts.any(pair => is_far_off(sketches, pair)) { return none }
+  circles = limit_sizes(sketches, settle(sketches, contacts, direct))
+  if fits(sketches, contacts, circles, tolerance) { circles } else { none }
+}
+
+fn meet_cautiously(
+  sketches: [Sketch],
+  contacts: [Pair],
+  tolerance: Tolerance,
+  max_work: Int,
+) -> List<Circle>? {
   claim if result is some(circles) { keeps_pins(sketches, circles) }
   claim if result is some(circles) { keeps_sizes(sketches, circles) }
   claim if result is some(circles) { was_settled_for_met_contacts(circles, tolerance) }
@@ -242,7 +272,7 @@ fn meet_all(sketches: [Sketch], contacts: [Pair], tolerance: Tolerance) -> List<
   for pliancy in [1.0, 0.1, 0.0] {
     var beyond_limit: List<Circle>? = none
     for approach in approaches(starts) {
-      settled = settle(starts, contacts, Approach { ..approach, pliancy })
+      settled = settle(starts, contacts, Approach { ..approach, pliancy, max_work })
       circles = limit_sizes(starts, settled)
       if fits(sketches, contacts, circles, tolerance) { return circles }
       if beyond_limit is none and fits(sketches, contacts, settled, tolerance) {
@@ -296,6 +326,11 @@ fn overlapping_pairs(circles: [Circle], tolerance: Tolerance) -> List<Pair> {
 
 fn is_adjustable(sketches: [Sketch], pair: Pair) -> Bool {
   not (sketches[pair.first].is_pinned and sketches[pair.second].is_pinned)
+}
+
+fn is_far_off(sketches: [Sketch], pair: Pair) -> Bool {
+  (one, other) = (sketches[pair.first].circle, sketches[pair.second].circle)
+  one.clearance(other).abs() > min(one.radius, other.radius)
 }
 
 fn roughness(layout: Layout, pair: Pair) -> F64 {

@@ -115,6 +115,11 @@ pub fn pairs_where(circles: [Circle], is_wanted: fn(Circle, Circle) -> Bool) -> 
   pairs
 }
 
+// Returns the pairs that have run into one another, however slightly.
+pub fn collisions(circles: [Circle]) -> List<Pair> {
+  pairs_where(circles, (one, other) => one.clearance(other) < 0.0)
+}
+
 // This leaves no room for a pair to appear twice.
 pub spec fn is_in_order(pairs: [Pair]) -> Bool {
   every j in 0..pairs.size {

@@ -11,8 +11,14 @@ pub data Equation { terms: List<Term>, target: F64 }
 
 // Returns the values that minimize the sum of the equations' squared errors, plus `damping` times
 // the sum of their own squares. So where many answers fit, it prefers the smallest. This is the
-// conjugate gradient method, applied to the normal equations.
-pub fn solve(equations: [Equation], unknown_count: Size, damping: F64) -> List<F64> {
+// conjugate gradient method, applied to the normal equations. Each round takes the number of
+// equations from `work_left`, and if that runs out, the answer is only a rough one.
+pub fn solve(
+  equations: [Equation],
+  unknown_count: Size,
+  damping: F64,
+  edit work_left: Int,
+) -> List<F64> {
   require damping > 0.0
 
   var values = List.filled(unknown_count, 0.0), downhill = List.filled(unknown_count, 0.0)
@@ -23,7 +29,8 @@ pub fn solve(equations: [Equation], unknown_count: Size, damping: F64) -> List<F
 
   // Exact arithmetic would need one round for each unknown. The rest make up for rounding.
   for _ in 0..2 * unknown_count {
-    if steepness <= flat_enough { break }
+    if steepness <= flat_enough or work_left <= 0 { break }
+    work_left -= equations.size
     response = normal_product(equations, direction, damping)
     distance = steepness / math.dot(direction, response)
     for i in 0..unknown_count {

@@ -1,6 +1,6 @@
 // The parts of a layout that have nothing to do with one another.
 import graph { UnionFind }
-import ./geometry { Circle, Pair, pairs_where }
+import ./geometry { Pair, collisions }
 import ./layout { Sketch }
 
 // `members` are positions in the whole layout, in order. `contacts` are between positions in
@@ -50,11 +50,6 @@ pub fn Partition.parts(self, contacts: [Pair]) -> List<Part> {
   }
 
   parts.values()
-}
-
-// Returns the pairs that have run into one another, however slightly.
-pub fn collisions(circles: [Circle]) -> List<Pair> {
-  pairs_where(circles, (one, other) => one.clearance(other) < 0.0)
 }
 
 test "a part has the circles that touch or overlap, and its own positions for them" {

@@ -5,7 +5,7 @@
 // Changes are measured in each circle's own radius, so the result stays close to the sketch.
 import random
 import vectors { vec2 }
-import ./geometry { Circle, Pair, Point, pairs_where }
+import ./geometry { Circle, Pair, Point, collisions }
 import ./layout { Sketch }
 import ./least_squares { Equation, Term }
 
@@ -19,13 +19,29 @@ const negligible_strain = 1e-28
 // A step that leaves more of the strain than this shows that the circles are stuck.
 const stalled = 0.9999
 
+// A direct step leaves at least this much of a radius.
+const min_factor = 0.1
+
 // Each circle has three unknowns: its shift in x, its shift in y and its growth.
 const unknowns_per_circle = 3
 
 // A way to search. Each free circle starts by being disturbed by up to `shake` radii, the same way
 // on every run. No change is measured in a length of more than `max_stride` smallest radii.
 // `pliancy` is how readily circles resize: as readily as they move at 1, and not at all at 0.
-pub data Approach { shake: F64 = 0.0, max_stride: F64 = F64.infinity(), pliancy: F64 = 1.0 }
+// A search that `is_direct` heeds only the contacts, and takes full steps until one fails. Any
+// search stops once it has done `max_work`, as the solver counts it.
+pub data Approach {
+  shake: F64 = 0.0,
+  max_stride: F64 = F64.infinity(),
+  pliancy: F64 = 1.0,
+  is_direct: Bool = false,
+  max_work: Int = Int.max_value(),
+}
+
+// Cautious steps close a long gap partly by growing, so a necklace swells and buckles before it
+// gets there. A full step takes all its beads there together. They resize reluctantly, or the long
+// way would turn slight errors in the sketch into very unequal beads.
+pub const direct = Approach { is_direct: true, pliancy: 0.01 }
 
 // Returns the approaches that are worth trying on these circles, best first.
 pub fn approaches(sketches: [Sketch]) -> List<Approach> {
@@ -66,14 +82,17 @@ pub fn settle(
     contacts: Set.of(contacts),
     stride_limit: approach.stride_limit(sketches),
     pliancy: approach.pliancy,
+    is_direct: approach.is_direct,
   }
 
-  var circles = goal.shaken(approach.shake), damping = 1.0
+  var circles = goal.shaken(approach.shake), work_left = approach.max_work
+  var damping = if approach.is_direct { min_damping } else { 1.0 }
   var equations = goal.equations(circles)
   for _ in 0..max_steps {
     strain = total_strain(equations)
-    if strain <= negligible_strain or damping > max_damping { break }
-    changes = least_squares.solve(equations, unknowns_per_circle * circles.size, damping)
+    if strain <= negligible_strain or damping > max_damping or work_left <= 0 { break }
+    changes =
+      least_squares.solve(equations, unknowns_per_circle * circles.size, damping, edit work_left)
     trial = goal.apply_changes(circles, changes)
     trial_equations = goal.equations(trial)
     trial_strain = total_strain(trial_equations)
@@ -82,6 +101,8 @@ pub fn settle(
       if trial_strain > stalled * strain { break }
       equations = trial_equations
       damping = max(damping / 3.0, min_damping)
+    } else if approach.is_direct {
+      break
     } else {
       damping *= 4.0
     }
@@ -90,7 +111,13 @@ pub fn settle(
   circles
 }
 
-type Goal { sketches: [Sketch], contacts: Set<Pair>, stride_limit: F64, pliancy: F64 }
+type Goal {
+  sketches: [Sketch],
+  contacts: Set<Pair>,
+  stride_limit: F64,
+  pliancy: F64,
+  is_direct: Bool,
+}
 
 fn Goal.shaken(self, shake: F64) -> List<Circle> {
   claim keeps_pins(@sketches, result)
@@ -104,7 +131,7 @@ fn Goal.shaken(self, shake: F64) -> List<Circle> {
 // Returns an equation for each contact, and for each other pair that has to be pushed apart.
 fn Goal.equations(self, circles: [Circle]) -> List<Equation> {
   var pairs = copy @contacts
-  pairs.extend(pairs_where(circles, (one, other) => one.clearance(other) < 0.0))
+  if not @is_direct { pairs.extend(collisions(circles)) }
   pairs.filter_map(pair => @equation(circles, pair))
 }
 
@@ -136,7 +163,8 @@ fn Goal.terms(self, index: Size, circle: Circle, other: Circle, away: Point) -> 
   shift = away.scale(@shift_stride(index, circle))
 
   // No amount of shrinking frees a circle whose center is buried, so it has to move out first.
-  growth = if other.contains(circle.center) { 0.0 } else { -@growth_stride(circle) }
+  is_buried = not @is_direct and other.contains(circle.center)
+  growth = if is_buried { 0.0 } else { -@growth_stride(circle) }
   [
     Term { unknown: at, coefficient: shift.x },
     Term { unknown: at + 1, coefficient: shift.y },
@@ -164,12 +192,17 @@ fn Goal.apply_changes(self, circles: [Circle], changes: [F64]) -> List<Circle> {
     if @sketches[index].is_pinned { return circle }
     at = unknowns_per_circle * index
     shift = vec2(changes[at], changes[at + 1]).scale(@shift_stride(index, circle))
-    changed(circle, shift, changes[at + 2] * (@growth_stride(circle) / circle.radius))
+    @changed(circle, shift, changes[at + 2] * (@growth_stride(circle) / circle.radius))
   })
 }
 
-fn changed(circle: Circle, shift: Point, growth: F64) -> Circle {
-  // Shrinking divides the radius, so that no step can make it negative.
-  factor = if growth >= 0.0 { 1.0 + growth } else { 1.0 / (1.0 - growth) }
+fn Goal.changed(self, circle: Circle, shift: Point, growth: F64) -> Circle {
+  // No step may make a radius negative. A cautious one divides it, and so shrinks it too little.
+  factor = if growth >= 0.0 or @is_direct {
+    max(1.0 + growth, min_factor)
+  } else {
+    1.0 / (1.0 - growth)
+  }
+
   Circle { center: circle.center + shift, radius: circle.radius * factor }
 }
