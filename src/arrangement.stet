@@ -54,6 +54,13 @@ pub fn arrange(layout: Layout, tolerance: Tolerance) -> Arrangement {
   circles = meet_most_contacts(layout, tolerance)
   unmet = layout.contacts.filter(pair => not pair.touches(circles, tolerance))
   overlaps = overlapping_pairs(circles, tolerance)
+
+  // This step names the pair that shows the circles aren't apart, which keeps that proof quick.
+  prove if overlaps.first() is some(pair) {
+    circles[pair.first].overlaps(circles[pair.second], tolerance)
+      and not are_apart(circles, tolerance)
+  }
+
   Arrangement { circles, unmet, overlaps }
 }
 
