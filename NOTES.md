@@ -40,7 +40,7 @@ reports and pictures.
   the others, so the limit never costs a print.
 - Circles are in one part if a contact that's kept joins them, even through a pinned circle, or if they
   overlap in the sketch. Parts that overlap once they're adjusted have met, and are adjusted again as
-  one. Only passing over another part on the way doesn't count.
+  one. A circle that just passes over another part on its way hasn't met it.
 - A circle that would resize too much to meet a contact or get clear moves instead, if it can.
 - Equal beads that are evenly spaced in a ring around a pinned heart meet every contact within 10
   seconds, if equal beads could within the size limit. They needn't come out equal.

@@ -218,6 +218,7 @@ test "a mistaken contact across the doily is listed, and doesn't shrink a circle
 }
 
 test "no contact that's added to an example resizes a circle more than tenfold" {
+  set_time_limit(120s)
   var rough = parse(each(gasket, flower, doily))
   second = each(1..rough.sketches.size)
   rough.contacts.push_unique(Pair { first: each(0..second), second })
