@@ -15,61 +15,50 @@ None.
    time that its saving begins, the run stops with exit code 2, and gives no plate lines.
 7. No circle comes out more than ten times larger or smaller than I sketched it.
 8. Laid over one another in their inks, on my paper, the plates give exactly the print, and no pixel
-   is black on two plates.
+   is black on two plates. With `--marks`, every plate also has its four squares, whole, just where
+   the print shows them, and outside the bars every pixel is as it would be without them.
 9. Each plate's line gives exactly its number of black pixels.
-10. A layout with no `ink` or `paper` line, run without `--plates`, keeps the report and the pictures
-    that it had before there were inks, byte for byte.
-11. With `--marks`, every plate has its four squares, whole, just where the print shows them. Rule 8
-    holds there too, so the other plates are white under a square, even where their lace reaches it.
-12. Outside the bars, every pixel is as it would be without `--marks`.
-13. A run without `--marks` keeps the report and the pictures that it had before there were marks,
-    byte for byte.
-14. Every circle is in the diagram, within the limit that README.md gives.
-15. Every closed gap gets its pearl, in whatever order I declare the circles, at least for radii up to
+10. Every circle is in the diagram, within the limit that README.md gives.
+11. Every closed gap gets its pearl, in whatever order I declare the circles, at least for radii up to
     1e10 times apart.
-16. Parts of my layout that never meet don't change one another. Each comes out as it would alone,
-    except that a wedged circle starts again to the right of all the others.
-
-Rules 10 and 13 give way just as far as the later rules need. The four example layouts keep their
-reports and pictures.
+12. Parts of my layout that never meet each come out as they would alone. The one exception is a
+    wedged circle, which can't get clear within the size limit. It starts again to the right of all
+    the others, so that the limit never costs a print.
 
 ## Other rules
-- Free circles that overlap are pushed apart, even if they weren't asked to touch. A circle inside
-  another overlaps it.
-- A circle that can't get clear within the size limit is wedged, and starts again to the right of all
-  the others, so the limit never costs a print.
+
+### Adjusting
 - Circles are in one part if a contact that's kept joins them, even through a pinned circle, or if they
   overlap in the sketch. Parts that overlap once they're adjusted have met, and are adjusted again as
   one. A circle that just passes over another part on its way hasn't met it.
+- Free circles that overlap are pushed apart, even if they weren't asked to touch. A circle inside
+  another overlaps it.
 - A circle that would resize too much to meet a contact or get clear moves instead, if it can.
-- Equal beads that are evenly spaced in a ring around a pinned heart meet every contact within 10
-  seconds, if equal beads could within the size limit. They needn't come out equal.
-- The search doesn't look along the size limit, so it can list a contact that could just be met there.
-- When contacts conflict, those sketched closest to touching win. One that's given up has no effect
-  on the circles: they come out as if only the others that were kept had been asked for. It isn't
-  listed if its circles come to touch anyway. Deleting it from the layout may now and then change
-  which others are kept.
+- A contact that's given up has no effect on the circles: they come out as if only the others that
+  were kept had been asked for. It isn't listed if its circles come to touch anyway. Deleting it from
+  the layout may now and then change which others are kept.
+
+### The report
+- It gives a pinned circle exactly, and a free one to at least seven digits, with as many more as the
+  tolerance needs. A radius is given exactly if rounding would take it past the size limit. The
+  layout's smallest circle sets the number of digits, even for another part.
+- A pair that was asked to touch and overlaps instead is listed both as unmet and as an overlap.
+
+### The pictures
+- The same layout and options always give the same pictures.
 - Two circles that are within the tolerance don't close off a gap if another lies in the slit between
   them.
-- The report gives a pinned circle exactly, and a free one to at least seven digits, with as many more
-  as the tolerance needs, so that its line can be pasted back and pinned. A radius is given exactly
-  if rounding would take it past the size limit. The layout's smallest circle sets the number of
-  digits, even for another part.
-- A run that's interrupted leaves the print or plate that it was saving as it was, and may leave a
-  hidden partial file beside it until that picture is next saved.
-- An overlap still saves the diagram, and leaves any earlier print and plates as they were.
+- A circle with no ink takes one of seven colors by its place among all the circles, inked or not.
+- Naming a circle twice on one `ink` line inks it twice, which is a mistake.
+- The diagram's numbers are in hundredths of a pixel, unless a circle or a name is too small for that.
+  Then they all have every digit, and a contact's dot shrinks if it would hide another circle.
+
+### Saving
 - The diagram is saved first, then the print, and then the plates in the order of the `ink` lines. A
-  run that stops partway keeps those that it saved, so only a run that gives plate lines leaves a
-  matching set. The plate of an ink that's no longer in the layout isn't removed.
+  run that stops partway, as it does for an overlap, keeps those that it saved, and leaves the rest as
+  they were. One that's interrupted may also leave a hidden partial file beside the print or plate
+  that it was saving, until that picture is next saved.
+- The plate of an ink that's no longer in the layout isn't removed.
 - No two of the layout, the diagram, the print and the plates can be the same file. Two names for a
   file that doesn't exist yet are refused only once the first has been saved.
 - A plate whose name is a link is saved where the link leads, as the print is.
-- A pair that was asked to touch and overlaps instead is listed both as unmet and as an overlap.
-- The diagram's numbers are in hundredths of a pixel, unless a circle or a name is too small for that.
-  Then they all have every digit, and a contact's dot shrinks if it would hide another circle.
-- A circle with no ink takes one of seven colors by its place among all the circles, inked or not.
-- Naming a circle twice on one `ink` line inks it twice, which is a mistake.
-- The same layout and options always give the same pictures.
-- Coordinates are within ±1e12, radii are from 1e-12 to 1e12, and a coordinate is at most 1e9 times
-  its circle's radius, so that floating point can cope. `--zoom` is from 1e-9 to 1e9, and `--size`
-  and `--max-reflections` are from 1 to a million.

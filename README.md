@@ -41,6 +41,10 @@ others within the limit is moved out to the right of them all.
 Parts of a layout that have no contact between them, and don't run into one another, each come out as
 they would alone.
 
+Coordinates are within ±1e12, radii are from 1e-12 to 1e12, and a coordinate is at most 1e9 times its
+circle's radius. `--zoom` is from 1e-9 to 1e9, and `--size` and `--max-reflections` are from 1 to a
+million.
+
 For a straight mirror, use a huge circle. Every closed gap has its pearl for radii up to 1e10 times
 apart. Radii some 1e12 times apart are accepted, but a gap can then pass for a touch, and the report may
 not paste back. Hundreds of circles with impossible contacts may take minutes.
@@ -170,8 +174,9 @@ numbers, and not exact geometry.
 - That contacts get met, and that free circles get clear, so that the size limit doesn't cost a print.
   The search starts from your sketch, so it can miss an arrangement that's far from it or close to the
   size limit, or now and then one whose sizes differ enormously. It then lists the contacts that it
-  gave up. Plain necklaces around a pinned heart are met in seconds, even from far away, with up to
-  1,000 beads. With 2,000, it can miss one whose beads have to shrink almost to the limit.
+  gave up. Up to 1,000 equal beads, evenly spaced around a pinned heart, meet every contact within 10
+  seconds, even from far away, if equal beads could within the size limit. They needn't come out
+  equal. With 2,000, it can miss a necklace whose beads have to shrink almost to the limit.
 - That parts which never meet don't change one another.
 - That the closest contact wins a conflict, that the listed circles still touch when they're pasted
   back, and that the default view holds the whole lace.
