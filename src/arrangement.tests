@@ -3,6 +3,8 @@ import random
 import vectors { vec2 }
 import ./layout { parse }
 import ./packings { Packing }
+import ./samples { doily, flower, gasket, posy, trio, twins, vise }
+import ./scribbles { Scribbles, layout_of }
 
 const tolerance: Tolerance = 0.001
 
@@ -55,23 +57,6 @@ test "a circle that's wedged among pinned ones gets out, and contacts are still 
   expect adjusted.unmet.is_empty() and not adjusted.overlaps.any(pair => pair.has(3))
   wedged = adjusted.circles[3]
   expect wedged.center.x - wedged.radius > 8.0  // That's the right edge of b and c.
-}
-
-type Small = Int where 0 <= it <= 6
-data Scribble { x: Small, y: Small, size: Small, is_pinned: Bool, touches: [Bool; 5] }
-type Scribbles = List<Scribble> where it.size <= 6
-
-fn layout_of(scribbles: [Scribble]) -> Layout {
-  var rough = Layout { sketches: [], contacts: [] }
-  for second, scribble in scribbles {
-    circle = Circle(F64(scribble.x), F64(scribble.y), 0.5 + F64(scribble.size) / 2.0)
-    rough.sketches.push(Sketch { name: "", circle, is_pinned: scribble.is_pinned })
-    for first in 0..second {
-      if scribble.touches[first] { rough.contacts.push(Pair { first, second }) }
-    }
-  }
-
-  rough
 }
 
 test "whatever is sketched, pins hold and the lists tell the truth" (scribbles: Scribbles) {
@@ -193,10 +178,6 @@ test "a contact that's given up isn't listed if its circles come to touch anyway
   expect adjusted.circles == arranged(kept + "touch f b").circles
 }
 
-const gasket: Str = embed "../examples/gasket.lace"
-const flower: Str = embed "../examples/flower.lace"
-const doily: Str = embed "../examples/doily.lace"
-
 test "the examples meet all their contacts, close to where they were sketched" {
   rough = parse(each(gasket, flower, doily))
   adjusted = arrange(rough, tolerance)
@@ -235,13 +216,7 @@ test "a circle can come out exactly ten times larger or smaller, but no more" {
     ("0 2.75 0.25", 3.7500001, false),
   )
   y = (drawn * (drawn + 30.0)).sqrt()
-  rough = parse("""
-    circle a -15 0 15 pinned
-    circle b 15 0 15 pinned
-    circle c {c} pinned
-    circle d 0 {y} {drawn}
-    touch d a b c
-    """)
+  rough = parse(twins + "circle c {c} pinned\ncircle d 0 {y} {drawn}\ntouch d a b c")
   adjusted = arrange(rough, 1e-12)
   expect adjusted.unmet.is_empty() == is_met
   expect_sizes_kept(rough, adjusted.circles)
@@ -260,9 +235,6 @@ test "a stray bead moves to the flower, whose petals still resize to fit" {
   expect adjusted.unmet.is_empty()
   expect_sizes_kept(rough, adjusted.circles)
 }
-
-// These touch, and their gap has room for a radius of 2 at (0, 8).
-const trio = "circle a -15 0 15 pinned\ncircle b 15 0 15 pinned\ncircle c 0 20 10 pinned\n"
 
 test "a circle shrinks to fit a gap within the limit, and otherwise has to leave it" {
   (drawn, stays) = each((19, true), (21, false))
@@ -288,9 +260,6 @@ test "a close sketch of circles that can touch meets every contact, whatever the
   adjusted = arrange(packing.sketched(edit rng), tolerance)
   expect adjusted.unmet.is_empty() and adjusted.overlaps.is_empty()
 }
-
-// These overlap, and leave no gap between them.
-const vise = "circle a 1 5 3.5 pinned\ncircle b 6 5 2 pinned\ncircle c 5 1 3 pinned\n"
 
 test "a wedged circle keeps the contact that it was sketched closest to" {
   adjusted = arranged(vise + "circle wedged 4.3 3.9 0.1\ntouch wedged a b c")
@@ -322,7 +291,6 @@ test "the closest contact is met if it could be alone, wherever a circle is wedg
 
 // The free circle is balanced between the others, so it has to be shaken.
 const balanced = "circle p 99 0 1 pinned\ncircle q 101 0 1 pinned\ncircle s 100 0 1\ntouch s p q\n"
-const posy: Str = embed "../examples/posy.lace"
 
 test "a contact far away changes neither a lone circle nor the posy" {
   other = each("circle moon 20 20 5\n", posy)

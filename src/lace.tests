@@ -1,10 +1,9 @@
 import random
 import ./geometry { Circle }
 import ./inks { default_ink, default_paper, in_light }
+import ./pictures { Pixel, paper_pixel, written }
 
 const size = 100
-const header = "P6\n100 100\n255\n"
-const paper: [u8; 3] = [0x14, 0x1a, 0x33]
 
 fn palette_for(circles: [Circle]) -> Palette<Color> {
   Palette { inks: List.filled_by(circles.size, default_ink), paper: default_paper }
@@ -20,24 +19,16 @@ fn flat_lace_of(circles: [Circle], frame: Frame) -> Lace {
   Lace { ..lace_of(circles, frame), finish: :flat(palette_for(circles)) }
 }
 
-fn Lace.ppm(self) -> List<u8> {
-  var ppm = List<u8>()
-  _ = @write_ppm(bytes => ppm.extend(bytes))
-  ppm
+fn print_of(circles: [Circle], frame: Frame) -> List<Pixel> {
+  written(lace_of(circles, frame)).pixels
 }
 
-fn print_of(circles: [Circle], frame: Frame) -> List<u8> { lace_of(circles, frame).ppm() }
-
-fn color_at(ppm: [u8], x: Int, y: Int) -> [u8; 3] {
-  at = header.size + 3 * (y * size + x)
-  [ppm[at], ppm[at + 1], ppm[at + 2]]
-}
+fn color_at(print: [Pixel], x: Int, y: Int) -> Pixel { print[y * size + x] }
 
 test "a lone mirror shows where it was placed, on bare paper" {
-  ppm = print_of([Circle(1.0, 1.0, 0.5)], Frame { center: vec2(0.0, 0.0), width: 4.0 })
-  expect ppm.starts_with(header) and ppm.size == header.size + 3 * size * size
-  expect color_at(ppm, 75, 25) != paper
-  for (x, y) in [(25, 25), (25, 75), (75, 75)] { expect color_at(ppm, x, y) == paper }
+  print = print_of([Circle(1.0, 1.0, 0.5)], Frame { center: vec2(0.0, 0.0), width: 4.0 })
+  expect color_at(print, 75, 25) != paper_pixel
+  for (x, y) in [(25, 25), (25, 75), (75, 75)] { expect color_at(print, x, y) == paper_pixel }
 }
 
 // Four mirrors around a fifth. The lace fills the unit circle.
@@ -50,31 +41,27 @@ const flower = [
 ]
 
 test "a gap holds an ivory pearl, and a mirror holds one in its own ink" {
-  ppm = print_of(flower, Frame { center: vec2(0.0, 0.0), width: 2.0 })
-  expect color_at(ppm, 79, 50).all(channel => channel > 170)
-  [red, green, blue] = color_at(ppm, 50, 50)
+  print = print_of(flower, Frame { center: vec2(0.0, 0.0), width: 2.0 })
+  expect color_at(print, 79, 50).all(channel => channel > 170)
+  [red, green, blue] = color_at(print, 50, 50)
   expect red > 170 and green < 100 and blue < 120
-  expect color_at(ppm, 0, 0).all(channel => channel < 70)
+  expect color_at(print, 0, 0).all(channel => channel < 70)
 }
 
 test "a sample on a mirror's exact center leaves no blemish" {
   // Each pixel is 1/64 wide, which puts the first sample of pixel (50, 50) on the origin.
   frame = Frame { center: vec2(-0.625 / 64.0, 0.875 / 64.0), width: 100.0 / 64.0 }
   expect frame.to_plane(vec2(50.5, 50.5) + sample_offsets[0], 100.0) == flower[0].center
-  ppm = print_of(flower, frame)
-  expect color_at(ppm, 49, 49)[0] > color_at(ppm, 50, 50)[0] > color_at(ppm, 51, 51)[0]
+  print = print_of(flower, frame)
+  expect color_at(print, 49, 49)[0] > color_at(print, 50, 50)[0] > color_at(print, 51, 51)[0]
 }
 
 const close_up = 1e-6
 
 // Returns the flat print's color at one point of the plane.
-fn flat_color_at(
-  circles: [Circle],
-  point: Point,
-  max_reflections: ReflectionLimit = 500,
-) -> List<u8> {
+fn flat_color_at(circles: [Circle], point: Point, max_reflections: ReflectionLimit = 500) -> Pixel {
   lace = flat_lace_of(circles, Frame { center: point, width: close_up })
-  Lace { ..lace, size: 1, max_reflections }.ppm().last_items(3)
+  written(Lace { ..lace, size: 1, max_reflections }).pixels[0]
 }
 
 // This is in the gap between the flower's heart and its petals 1 and 4.
@@ -93,25 +80,25 @@ test "in a flat print, dyed pearls are solid and ivory ones are striped" {
   )
   var point = in_gap
   for _, index in reverse reflected_through { point = flower[index].reflect(point) }
-  expected = if inked_by is some(index) { exact_bytes(default_ink(index)) } else { paper }
-  expect flat_color_at(flower, point) == expected[..]
+  expected = if inked_by is some(index) { exact_bytes(default_ink(index)) } else { paper_pixel }
+  expect flat_color_at(flower, point) == expected
 }
 
 test "around the lace, only a circle that isn't a wall inks a flat print" {
   outside = vec2(5.0, 0.1)
-  expect flat_color_at(flower, flower[1].reflect(outside)) == paper[..]
-  expect flat_color_at(flower, flower[0].reflect(outside)) == exact_bytes(default_ink(0))[..]
+  expect flat_color_at(flower, flower[1].reflect(outside)) == paper_pixel
+  expect flat_color_at(flower, flower[0].reflect(outside)) == exact_bytes(default_ink(0))
 }
 
 test "a flat pixel that's given up is bare paper" {
   point = flower[2].reflect(flower[1].reflect(in_gap))
-  expect flat_color_at(flower, point, 2) == exact_bytes(default_ink(2))[..]
-  expect flat_color_at(flower, point, 1) == paper[..]
+  expect flat_color_at(flower, point, 2) == exact_bytes(default_ink(2))
+  expect flat_color_at(flower, point, 1) == paper_pixel
 }
 
 test "a flat pixel on a mirror's exact center is followed from just beside it" {
-  expect flat_color_at(flower, flower[0].center) == exact_bytes(default_ink(0))[..]
-  expect flat_color_at(flower, flower[1].center) == paper[..]
+  expect flat_color_at(flower, flower[0].center) == exact_bytes(default_ink(0))
+  expect flat_color_at(flower, flower[1].center) == paper_pixel
 }
 
 // A plain version of the print, which follows each sample from scratch by arithmetic of its own.
@@ -186,19 +173,17 @@ fn plain_glossy_pixel(lace: Lace, palette: Palette<Light>, gaps: Gaps, x: Int, y
 
 fn expect_plain(lace: Lace) {
   gaps = Gaps.between(lace.mirrors)
-  var expected = copy "P6\n{lace.size} {lace.size}\n255\n".bytes
+  var expected = List<Pixel>()
   for y in 0..Int(lace.size) {
     for x in 0..Int(lace.size) {
-      expected.extend(match lace.finish {
+      expected.push(match lace.finish {
         :glossy(palette) => plain_glossy_pixel(lace, palette, gaps, x, y)
         :flat(palette) => exact_bytes(plain_flat_color(lace, palette, gaps, x, y))
       })
     }
   }
 
-  ppm = lace.ppm()
-  expect ppm.size == expected.size
-  for at, byte in ppm { expect (at, byte) == (at, expected[at]) }
+  for at, pixel in written(lace).pixels { expect (at, pixel) == (at, expected[at]) }
 }
 
 // One mirror, a pair, an open chain, a ring of four, the flower, and a ring around an island.

@@ -4,6 +4,9 @@ import random
 import sim
 import server/scenarios { CommandResult, read_file, read_file_bytes, run_command, write_file }
 import ./packings { Packing }
+import ./pictures { Pixel, black_pixel, ivory_pixel, paper_pixel, pixels_in, white_pixel }
+import ./samples { exact_gasket, inked_gasket, touching_gasket, trio, twins }
+import ./scribbles { Scribbles, layout_text }
 
 // Runs a test's commands on a machine that has this layout in the file "in".
 fn with_layout(text: Str, scene: fn()) {
@@ -60,7 +63,7 @@ test "a contact is met only if that resizes a circle no more than tenfold" with 
     ("0 2.75 0.25", "0 8 2", "0 3.375 0.375"),
     ("0 2.75 0.25", "0 20 10", "0 20 10\nunmet contact: c and d are 7 apart"),
   )
-  pins = "circle a -15 0 15 pinned\ncircle b 15 0 15 pinned\ncircle c {c} pinned\n"
+  pins = twins + "circle c {c} pinned\n"
   with_layout(pins + "circle d {d}\ntouch d a b c", () => {
     expect run_lace("in") == CommandResult { stdout: pins + "circle d {outcome}\n" }
   })
@@ -124,14 +127,9 @@ test "the layout isn't overwritten through a link" with scenarios {
     ("soft", "folder/hard"),
   )
   with_layout("circle a 0 0 1", () => {
-    scenarios.main_host().edit_disk(disk => {
-      with Fs, Disk, FileInfo, FileControl = edit disk {
-        file_details.make_symlink("in", "soft")
-        file_details.make_symlink(".", "folder")
-        file_details.make_hard_link("in", "hard")
-      }
-    })
-
+    make_link("in", "soft")
+    make_link(".", "folder")
+    make_link("in", "hard", is_hard: true)
     expect run_lace("{layout_name} --{picture} {output}")
       == refusal("the layout and the {picture} can't be the same file")
     expect read_file("in") == "circle a 0 0 1"
@@ -153,8 +151,7 @@ test "the print is saved, even if a contact is unmet" with scenarios {
   (arguments, path) = each(("in", "lace.ppm"), ("in --print p.ppm", "p.ppm"))
   with_layout("circle a 0 0 1 pinned\ncircle b 3 0 1 pinned\ntouch a b", () => {
     expect run_lace(arguments).exit_code == 0
-    ppm = read_file_bytes(path) else panic("there's no print")
-    expect ppm.starts_with("P6\n8 8\n255\n") and ppm.size == 11 + 8 * 8 * 3
+    expect pixels_of(path).size == 8 * 8
   })
 }
 
@@ -220,14 +217,6 @@ test "an option that's out of range is refused" with scenarios {
   })
 }
 
-const exact_gasket = """
-  circle a -15 0 15 pinned
-  circle b 15 0 15 pinned
-  circle c 0 20 10 pinned
-  circle d 0 8 2
-
-  """
-
 test "a tolerance below 1e-12 is refused, with no report and no file" with scenarios {
   with_layout(exact_gasket + "touch d a b c", () => {
     outcome = run_lace("in --tolerance {each("9e-13", "1e-16", "0")}")
@@ -253,16 +242,10 @@ test "an option at the end of its range is accepted" with scenarios {
   with_layout("circle a 0 0 1", () => { expect run_lace("in {option}").exit_code == 0 })
 }
 
-const paper_bytes: List<u8> = [0x14, 0x1a, 0x33]
-const ivory_bytes: List<u8> = [0xf6, 0xec, 0xdc]
-
 // Makes a print, and returns the different colors in it.
-fn colors_printed(arguments: Str) -> List<List<u8>> {
+fn colors_printed(arguments: Str) -> List<Pixel> {
   expect run_lace(arguments).exit_code == 0
-  ppm = read_file_bytes("lace.ppm") else panic("there's no print")
-  var found = List<List<u8>>()
-  for color in ppm.last_items(8 * 8 * 3).chunks(3) { found.push_unique(color) }
-  found
+  Set.of(pixels_of("lace.ppm")).keys()
 }
 
 test "the print can look closely at any point" with scenarios {
@@ -278,8 +261,7 @@ test "the print is framed around the lace, and not around its mirrors" with scen
   // These mirrors span 4 units, and their lace is one pearl that spans 2.
   with_layout("circle a 1 1 1\ncircle b -1 1 1\ncircle c -1 -1 1\ncircle d 1 -1 1", () => {
     expect run_command("in --size 22").exit_code == 0
-    ppm = read_file_bytes("lace.ppm") else panic("there's no print")
-    reds = ppm.last_items(22 * 22 * 3).chunks(3).map(color => color[0])
+    reds = pixels_of("lace.ppm", 22).map(color => color[0])
     diagonal = List.filled_by(11, step => reds[step * 22 + step])
 
     // The rim crosses the diagonal at 11 - 10 / √2, which is nearly four pixels from the corner.
@@ -293,9 +275,8 @@ test "the center's y runs up the print, and its x across" with scenarios {
   with_layout("circle a 10 20 1", () => {
     // The view is 6.6 wide, so each of its 3 by 3 pixels could hold the whole circle.
     expect run_command("in --size 3 --zoom 0.333333 --center {center}").exit_code == 0
-    ppm = read_file_bytes("lace.ppm") else panic("there's no print")
-    for index, color in ppm.last_items(3 * 3 * 3).chunks(3).list() {
-      expect (color != paper_bytes) == (index == 3 * y + x)
+    for index, color in pixels_of("lace.ppm", 3) {
+      expect (color != paper_pixel) == (index == 3 * y + x)
     }
   })
 }
@@ -303,7 +284,7 @@ test "the center's y runs up the print, and its x across" with scenarios {
 // These touch at the origin. On the x axis, the point at 1 / n escapes after n reflections.
 const two_mirrors = "circle a -1 0 1\ncircle b 1 0 1"
 
-fn color_at_reciprocal(n: Int, options: Str = "") -> List<u8> {
+fn color_at_reciprocal(n: Int, options: Str = "") -> Pixel {
   [color] = colors_printed("in --zoom 1e9 --center {1.0 / F64(n)} 0 {options}")
     else panic("a close-up has one color")
   color
@@ -312,16 +293,16 @@ fn color_at_reciprocal(n: Int, options: Str = "") -> List<u8> {
 test "a pixel is left ivory just when it needs more reflections than the limit" with scenarios {
   with_layout(two_mirrors, () => {
     dyed = color_at_reciprocal(3)
-    expect dyed != ivory_bytes and dyed != paper_bytes
+    expect dyed != ivory_pixel and dyed != paper_pixel
     expect color_at_reciprocal(3, "--max-reflections 3") == dyed
-    expect color_at_reciprocal(3, "--max-reflections 2") == ivory_bytes
+    expect color_at_reciprocal(3, "--max-reflections 2") == ivory_pixel
   })
 }
 
 test "the limit is 10,000 reflections unless another is asked for" with scenarios {
   with_layout(two_mirrors, () => {
-    expect color_at_reciprocal(10_000) != ivory_bytes and color_at_reciprocal(10_001) == ivory_bytes
-    expect color_at_reciprocal(10_001, "--max-reflections 10001") != ivory_bytes
+    expect color_at_reciprocal(10_000) != ivory_pixel and color_at_reciprocal(10_001) == ivory_pixel
+    expect color_at_reciprocal(10_001, "--max-reflections 10001") != ivory_pixel
   })
 }
 
@@ -333,8 +314,6 @@ test "a pixel's color tells which mirrors it passed through, and in what order" 
     expect color_at_reciprocal(-3) == inks.to_bytes(inks.backdrop_color(palette, [0, 1, 0]))
   })
 }
-
-const touching_gasket = exact_gasket + "touch d a b c\n"
 
 test "inks and paper change the print, but not the report or the diagram" with scenarios {
   with_layout(touching_gasket, () => {
@@ -349,7 +328,7 @@ test "inks and paper change the print, but not the report or the diagram" with s
 test "the glossy print has my paper, and the same ivory" with scenarios {
   with_layout(two_mirrors + "\nink night #010203 a b\npaper #A0b1C2", () => {
     expect colors_printed("in --center 0 50") == [[0xa0, 0xb1, 0xc2]]
-    expect color_at_reciprocal(3, "--max-reflections 2") == ivory_bytes
+    expect color_at_reciprocal(3, "--max-reflections 2") == ivory_pixel
   })
 }
 
@@ -367,14 +346,6 @@ test "a circle that's inked twice is refused, with its line" with scenarios {
   })
 }
 
-const inked_gasket = touching_gasket + """
-  ink madder #b8323c d
-  ink indigo #1F3A5F a c
-  ink ochre-2 #d9a520 b
-  paper #f6ecdc
-
-  """
-
 const gasket_plate_lines = """
   plate madder: 8 of 64 pixels
   plate indigo: 17 of 64 pixels
@@ -382,34 +353,32 @@ const gasket_plate_lines = """
 
   """
 
-fn pixels_of(path: Str, size: Int = 8) -> List<List<u8>> {
+fn pixels_of(path: Str, size: Int = 8) -> List<Pixel> {
   ppm = read_file_bytes(path) else panic("there's no {path}")
-  header = "P6\n{size} {size}\n255\n"
-  expect ppm.starts_with(header) and ppm.size == header.size + 3 * size * size
-  ppm[header.size..].chunks(3).map(pixel => copy pixel)
+  pixels_in(ppm, size)
 }
 
 fn black_count_of(path: Str, size: Int = 8) -> Int {
   pixels = pixels_of(path, size)
-  expect pixels.all(pixel => pixel == [0, 0, 0] or pixel == [255, 255, 255])
-  pixels.count(pixel => pixel == [0, 0, 0])
+  expect pixels.all(pixel => pixel == black_pixel or pixel == white_pixel)
+  pixels.count(pixel => pixel == black_pixel)
 }
 
 test "each ink gets a plate and a line, and together they give the print" with scenarios {
   with_layout(inked_gasket, () => {
     expect run_lace("in --plates out")
       == CommandResult { stdout: exact_gasket + gasket_plate_lines }
-    plates: [(Str, List<u8>, Int); 3] = [
+    plates: [(Str, Pixel, Int); 3] = [
       ("out-madder.ppm", [0xb8, 0x32, 0x3c], 8),
       ("out-indigo.ppm", [0x1f, 0x3a, 0x5f], 17),
       ("out-ochre-2.ppm", [0xd9, 0xa5, 0x20], 9),
     ]
-    var pressed = List.filled(64, ivory_bytes)
+    var pressed = List.filled(64, ivory_pixel)
     for (path, color, black_count) in plates {
       expect black_count_of(path) == black_count
       for at, pixel in pixels_of(path) {
-        if pixel != [0, 0, 0] { continue }
-        expect pressed[at] == ivory_bytes
+        if pixel != black_pixel { continue }
+        expect pressed[at] == ivory_pixel
         pressed[at] = color
       }
     }
@@ -419,14 +388,12 @@ test "each ink gets a plate and a line, and together they give the print" with s
 }
 
 test "inks that share a color get their own plates, on the default paper" with scenarios {
-  circles = exact_gasket.replace("circle d 0 8 2\n", "")
-  with_layout(circles + "ink top #000000 c\nink sides #000000 a b\n", () => {
-    expect run_lace("in --max-reflections 1 --plates out") == CommandResult {
-      stdout: circles + "plate top: 4 of 64 pixels\nplate sides: 6 of 64 pixels\n",
-    }
+  with_layout(trio + "ink top #000000 c\nink sides #000000 a b\n", () => {
+    expect run_lace("in --max-reflections 1 --plates out")
+      == CommandResult { stdout: trio + "plate top: 4 of 64 pixels\nplate sides: 6 of 64 pixels\n" }
 
     expect black_count_of("out-top.ppm") == 4 and black_count_of("out-sides.ppm") == 6
-    expect pixels_of("lace.ppm").count(pixel => pixel == paper_bytes) == 54
+    expect pixels_of("lace.ppm").count(pixel => pixel == paper_pixel) == 54
   })
 }
 
@@ -477,13 +444,14 @@ test "a layout that has a plate's name isn't overwritten" with scenarios {
   })
 }
 
-fn make_link(target: Path, at: Path, is_hard: Bool = false) {
+fn make_link(target: Str, at: Str, is_hard: Bool = false) {
+  (target_path, link_path) = (system.any_path(target), system.any_path(at))
   scenarios.main_host().edit_disk(disk => {
     with Fs, Disk, FileInfo, FileControl = edit disk {
       if is_hard {
-        file_details.make_hard_link(target, at)
+        file_details.make_hard_link(target_path, link_path)
       } else {
-        file_details.make_symlink(target, at)
+        file_details.make_symlink(target_path, link_path)
       }
     }
   })
@@ -501,7 +469,7 @@ test "a plate that's linked to another of the run's files is refused at once" wi
   with_layout(inked_gasket, () => {
     for path in earlier { write_file(path, "earlier") }
     link_text = if is_hard { "{target}" } else { "../{target}" }
-    make_link(system.any_path(link_text), "press/out-ochre-2.ppm", is_hard)
+    make_link(link_text, "press/out-ochre-2.ppm", is_hard)
     expect run_lace("in --plates press/out")
       == refusal("the {role} and the ochre-2 plate can't be the same file")
     expect read_file("in") == inked_gasket and earlier.all(path => read_file(path) == "earlier")
@@ -524,7 +492,7 @@ test "a plate never replaces a picture that the same run made" with scenarios {
         stdout: exact_gasket,
       }
 
-      expect pixels_of(name).has(ivory_bytes)
+      expect pixels_of(name).has(ivory_pixel)
     }
   })
 }
@@ -533,7 +501,7 @@ test "a plate never replaces another that the same run made" with scenarios {
   (target, link) =
     each(("out-madder.ppm", "out-ochre-2.ppm"), ("out-ochre-2.ppm", "out-madder.ppm"))
   with_layout(inked_gasket, () => {
-    make_link(system.any_path(target), system.any_path(link))
+    make_link(target, link)
     expect run_lace("in --plates out") == CommandResult {
       ..refusal("the madder plate and the ochre-2 plate can't be the same file"),
       stdout: exact_gasket,
@@ -558,7 +526,7 @@ fn run_and_link(
     () => run_lace(arguments),
     _ => {
       if not is_due() { return false }
-      make_link(system.any_path(target), system.any_path(at))
+      make_link(target, at)
       true
     },
   )
@@ -686,7 +654,7 @@ test "a square clears the lace under it from other plates, and isn't in the diag
         + "plate indigo: 4 of 64 pixels\nplate ochre-2: 4 of 64 pixels\n",
     }
 
-    bar: List<List<u8>> = [[0xb8, 0x32, 0x3c], [0x1f, 0x3a, 0x5f], [0xd9, 0xa5, 0x20]]
+    bar: List<Pixel> = [[0xb8, 0x32, 0x3c], [0x1f, 0x3a, 0x5f], [0xd9, 0xa5, 0x20]]
     edge = bar + List.filled(2, bar[0]) + bar
     expect pixels_of("lace.ppm") == edge + List.filled(6 * 8, bar[0]) + edge
     expect read_file("circles.svg") == svg
@@ -714,25 +682,8 @@ test "marks that are bad, don't fit or have no plates are refused, with no repor
   })
 }
 
-type Small = Int where 0 <= it <= 6
-data Scribble { x: Small, y: Small, size: Small, is_pinned: Bool, touches: [Bool; 4] }
-type Scribbles = List<Scribble> where 1 <= it.size <= 5
-
-fn Scribble.line(self, index: Int) -> Text {
-  "circle c{index} {@x} {@y} {0.5 + F64(@size) / 2.0}{if @is_pinned { " pinned" } else { "" }}"
-}
-
-fn layout_text(scribbles: [Scribble]) -> Text {
-  var text = ""
-  for second, scribble in scribbles {
-    text += scribble.line(second) + "\n"
-    for first in 0..second {
-      if scribble.touches[first] { text += "touch c{second} c{first}\n" }
-    }
-  }
-
-  text
-}
+// The command refuses a layout that has no circles.
+type SomeScribbles = Scribbles where it.size >= 1
 
 // Returns the gap between two lines of the report as a fraction of the smaller radius, and how far
 // off that can be, since the report rounds to seven digits.
@@ -744,7 +695,7 @@ fn reported_gap(line: Str, other_line: Str) -> (F64, F64) {
   (((x - other_x).hypot(y - other_y) - total) / smaller, 2e-6 * total / smaller)
 }
 
-test "the report is true of the circles that it lists" (scribbles: Scribbles, is_loose: Bool)
+test "the report is true of the circles that it lists" (scribbles: SomeScribbles, is_loose: Bool)
     with scenarios {
   tolerance = if is_loose { 0.3 } else { 0.001 }
   with_layout(layout_text(scribbles), () => {
@@ -823,7 +774,6 @@ test "a gasket on a huge floor has all its pearls, in either order" with scenari
 }
 
 test "circles that have nothing to do with a contact stay as they were sketched" with scenarios {
-  trio = exact_gasket.replace("circle d 0 8 2\n", "")
   (moon, ring) =
     ("circle moon 200 200 5\n", "circle p 200 0 1\ncircle q 203 0 2\ncircle s 200 4 3\n")
   (text, expected) = each(

@@ -3,14 +3,12 @@ import ./frame { Frame }
 import ./layout { Ink, Sketch }
 import ./mirrors { Mirrors }
 import ./packings { Packing }
+import ./pictures { Pixel, black_pixel, white_pixel, written }
 
-// Returns a picture's pixels, and the number that it says are black.
-fn written(picture: Lace) -> (List<List<u8>>, Int) {
-  var ppm = List<u8>()
-  black_count = picture.write_ppm(bytes => ppm.extend(bytes))
-  header = "P6\n{picture.size} {picture.size}\n255\n"
-  expect ppm.starts_with(header) and ppm.size == header.size + 3 * picture.size * picture.size
-  (ppm[header.size..].chunks(3).map(pixel => copy pixel), black_count)
+// This doesn't use `exact_bytes`, which the pictures do.
+fn pixel_of(color: colors.Color) -> Pixel {
+  [red, green, blue, _] = color.rgba.be_bytes()
+  [red, green, blue]
 }
 
 // Inks may share a color, with one another or with the paper, and it may be black or white.
@@ -40,17 +38,17 @@ fn expect_plates_give(print: Lace, layout: Layout) {
   paper = layout.paper else panic("a paper was drawn")
   var pressed = List.filled(print.size * print.size, paper), inked = Set<Int>()
   for index, ink in layout.inks {
-    (pixels, black_count) = written(plate_for(print, layout, index))
-    expect black_count == pixels.count(pixel => pixel == [0, 0, 0])
-    for at, pixel in pixels {
-      if pixel == [255, 255, 255] { continue }
-      expect pixel == [0, 0, 0] and not inked.has(at)
+    plate = written(plate_for(print, layout, index))
+    expect plate.black_count == plate.pixels.count(pixel => pixel == black_pixel)
+    for at, pixel in plate.pixels {
+      if pixel == white_pixel { continue }
+      expect pixel == black_pixel and not inked.has(at)
       inked.add(at)
       pressed[at] = ink.color
     }
   }
 
-  expect written(print).0 == pressed.map(color => copy color.rgba.be_bytes()[..3])
+  expect written(print).pixels == pressed.map(pixel_of)
 }
 
 test "the plates give exactly the print, and count their black pixels" (seed: u32) {
@@ -60,14 +58,14 @@ test "the plates give exactly the print, and count their black pixels" (seed: u3
 }
 
 // A plain version of the marks, which paints each square over the finished picture.
-fn painted_over(picture: Lace, side: Int, bar: [colors.Color]) -> List<List<u8>> {
-  var pixels = written(picture).0
+fn painted_over(picture: Lace, side: Int, bar: [colors.Color]) -> List<Pixel> {
+  var pixels = written(picture).pixels
   (far_left, far_top) = (picture.size - side * bar.size, picture.size - side)
   for (left, top) in [(0, 0), (far_left, 0), (0, far_top), (far_left, far_top)] {
     for index, color in bar {
       for y in top..top + side {
         for x in left + index * side..left + (index + 1) * side {
-          pixels[y * picture.size + x] = color.rgba.be_bytes()[..3]
+          pixels[y * picture.size + x] = pixel_of(color)
         }
       }
     }
@@ -86,11 +84,11 @@ test "marks change only their squares, and the plates still give the print" (see
   unmarked = Lace { ..whole, frame, size: 2 * side * layout.inks.size + rng.below(6) }
   print = Lace { ..unmarked, marks: Marks.of(layout.inks, side) }
   expect_plates_give(print, layout)
-  expect written(print).0 == painted_over(unmarked, side, layout.inks.map(ink => ink.color))
+  expect written(print).pixels == painted_over(unmarked, side, layout.inks.map(ink => ink.color))
   for ink in 0..layout.inks.size {
     var bar = List.filled(layout.inks.size, white)
     bar[ink] = black
-    expect written(plate_for(print, layout, ink)).0
+    expect written(plate_for(print, layout, ink)).pixels
       == painted_over(plate_for(unmarked, layout, ink), side, bar)
   }
 }

@@ -1,4 +1,5 @@
 import random
+import ./samples { doily, flower, gasket }
 
 test "each pair is listed by name, with how far off it is" {
   rough = layout.parse("circle a 0 0 1 pinned\ncircle b 9 9 9\ncircle c 9 9 9")
@@ -45,10 +46,6 @@ test "a radius that's at its limit isn't rounded past it" (seed: u32, has_grown:
   expect drawn / 10.0 <= again.circle.radius <= drawn * 10.0
   expect (again.circle.radius - radius).abs() <= 1e-6 * radius
 }
-
-const gasket: Str = embed "../examples/gasket.lace"
-const flower: Str = embed "../examples/flower.lace"
-const doily: Str = embed "../examples/doily.lace"
 
 fn reported(text: Str) -> Text {
   rough = layout.parse(text)
