@@ -21,5 +21,13 @@ pub const inked_gasket = touching_gasket + """
 
   """
 
+// These are the inked gasket's, at a size of 8.
+pub const gasket_plate_lines = """
+  plate madder: 8 of 64 pixels
+  plate indigo: 17 of 64 pixels
+  plate ochre-2: 9 of 64 pixels
+
+  """
+
 // These overlap, and leave no gap between them.
 pub const vise = "circle a 1 5 3.5 pinned\ncircle b 6 5 2 pinned\ncircle c 5 1 3 pinned\n"
