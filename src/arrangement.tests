@@ -29,6 +29,20 @@ test "a contact that's given up leaves no trace on the circles" {
   expect arranged(possible + " b").circles == arranged(possible).circles
 }
 
+test "a sketch that's within the tolerance stays as it is, if no search can meet its contacts" {
+  rough = parse("""
+    circle heart 0 0 1
+    circle a 1.23 0 0.25 pinned
+    circle b 0 1.83 1 pinned
+    circle c -1.2 0 0.25 pinned
+    circle d 0 -1.81 1 pinned
+    touch heart a b c d
+    """)
+  adjusted = arrange(rough, 0.25)
+  expect adjusted.circles[0] == Circle(0.0, 0.0, 1.0)
+  expect adjusted.unmet.is_empty() and adjusted.overlaps.is_empty()
+}
+
 test "three circles sketched in a straight line still close into a ring" {
   adjusted = arranged("circle a 0 0 1\ncircle b 2 0 1\ncircle c 4 0 1\nring a b c")
   expect adjusted.unmet.is_empty() and adjusted.overlaps.is_empty()

@@ -15,6 +15,11 @@ pub fn refusal(message: Str) -> CommandResult {
   CommandResult { exit_code: 2, stderr: "lace: {message}\n" }
 }
 
+pub fn stopped_by_overlap(stdout: Str) -> CommandResult {
+  stderr = "lace: circles still overlap, so no print was made\n"
+  CommandResult { exit_code: 1, stdout, stderr }
+}
+
 pub fn is_saved(path: Str) -> Bool { read_file_bytes(path) is not none }
 
 pub fn pixels_of(path: Str, size: Int = 8) -> List<Pixel> {

@@ -1,9 +1,9 @@
 // The circles that the command reports, and the contacts and overlaps that it lists.
 import random
 import server/scenarios { CommandResult, read_file, write_file }
-import ../main { is_saved, run_lace, with_layout }
+import ../main { is_saved, run_lace, stopped_by_overlap, with_layout }
 import ../packings { Packing }
-import ../samples { exact_gasket, trio, twins }
+import ../samples { exact_gasket, trio, twins, vise }
 import ../scribbles { Scribbles, layout_text }
 
 test "the adjusted circles are listed" with scenarios {
@@ -21,6 +21,45 @@ test "circles that have nothing to do with a contact stay as they were sketched"
     (moon + trio + "circle d 15 35 10\ntouch d a b c\n", moon + exact_gasket),
   )
   with_layout(text, () => { expect run_lace("in") == CommandResult { stdout: expected } })
+}
+
+test "a circle with no contact shrinks to fit its gap, in a layout with a comment and CRLF"
+    with scenarios {
+  text = "# d has no contact, and is too large for its gap.\n\n" + trio + "circle d 0 8 19\n"
+  with_layout(text.replace("\n", "\r\n"), () => {
+    expect run_lace("in") == CommandResult { stdout: exact_gasket }
+  })
+}
+
+test "a necklace closes around its heart from far away" with scenarios {
+  necklace = """
+    circle heart 0 0 1 pinned
+    circle c0 100 0 3
+    circle c1 70.71 70.71 3
+    circle c2 0 100 3
+    circle c3 -70.71 70.71 3
+    circle c4 -100 0 3
+    circle c5 -70.71 -70.71 3
+    circle c6 0 -100 3
+    circle c7 70.71 -70.71 3
+    ring c0 c1 c2 c3 c4 c5 c6 c7
+    touch heart c0 c1 c2 c3 c4 c5 c6 c7
+    """
+
+  // No rule fixes these digits. They're just those that the search gives.
+  adjusted = """
+    circle heart 0 0 1 pinned
+    circle c0 1.6199559 0 0.6199559
+    circle c1 1.1454232 1.1454232 0.619873
+    circle c2 0 1.6199559 0.6199559
+    circle c3 -1.1454232 1.1454232 0.619873
+    circle c4 -1.6199559 0 0.6199559
+    circle c5 -1.1454232 -1.1454232 0.619873
+    circle c6 0 -1.6199559 0.6199559
+    circle c7 1.1454232 -1.1454232 0.619873
+
+    """
+  with_layout(necklace, () => { expect run_lace("in") == CommandResult { stdout: adjusted } })
 }
 
 test "the tolerance is 0.001 unless another is asked for" with scenarios {
@@ -66,15 +105,20 @@ test "a contact is met only if that resizes a circle no more than tenfold" with 
   })
 }
 
+test "a contact that would take a circle onto a pin is listed, and the circle stays as it was drawn"
+    with scenarios {
+  circles = trio + "circle d 0 2.75 0.25\ncircle pin 0 8 0.1 pinned\n"
+  with_layout(circles + "touch d a b c\n", () => {
+    expect run_lace("in")
+      == CommandResult { stdout: circles + "unmet contact: c and d are 7 apart\n" }
+  })
+}
+
 test "an overlap beyond the tolerance stops the print, but not the diagram" with scenarios {
   circles = "circle a 0 0 1 pinned\ncircle b 1.75 0 1 pinned\n"
   with_layout(circles, () => {
     write_file("lace.ppm", "an earlier print")
-    expect run_lace("in") == CommandResult {
-      exit_code: 1,
-      stdout: circles + "overlap: a and b are 0.25 too close\n",
-      stderr: "lace: circles still overlap, so no print was made\n",
-    }
+    expect run_lace("in") == stopped_by_overlap(circles + "overlap: a and b are 0.25 too close\n")
 
     expect read_file("lace.ppm") == "an earlier print" and read_file("circles.svg") is not none
     expect run_lace("in --tolerance 0.3") == CommandResult { stdout: circles }
@@ -85,12 +129,38 @@ test "an overlap of exactly the tolerance is neither listed nor refused" with sc
   circles = "circle a 0 0 1 pinned\ncircle b 1.75 0 1 pinned\n"
   with_layout(circles + "touch a b", () => {
     expect run_lace("in --tolerance 0.25") == CommandResult { stdout: circles }
-    expect run_lace("in --tolerance 0.24999999999999997") == CommandResult {
-      exit_code: 1,
-      stdout: circles
-        + "unmet contact: a and b are 0.25 too close\noverlap: a and b are 0.25 too close\n",
-      stderr: "lace: circles still overlap, so no print was made\n",
-    }
+    expect run_lace("in --tolerance 0.24999999999999997") == stopped_by_overlap(
+      circles + "unmet contact: a and b are 0.25 too close\noverlap: a and b are 0.25 too close\n"
+    )
+  })
+}
+
+test "a pair that's asked to touch twice is listed once as unmet, and once as an overlap"
+    with scenarios {
+  circles = "circle a 0 0 5 pinned\ncircle b 1 0 1 pinned\ncircle c 20 0 2 pinned\n"
+  faults = """
+    unmet contact: a and b are 5 too close
+    unmet contact: a and c are 13 apart
+    overlap: a and b are 5 too close
+
+    """
+  with_layout(circles + "touch a b c\ntouch b a\n", () => {
+    expect run_lace("in") == stopped_by_overlap(circles + faults)
+  })
+}
+
+test "a wedged circle is listed to the right of all the others, and only the pins overlap"
+    with scenarios {
+  rest = """
+    circle w 205.2 3.9 0.1
+    circle moon 200 200 5
+    overlap: a and b are 0.5 too close
+    overlap: a and c are 0.843 too close
+    overlap: b and c are 0.877 too close
+
+    """
+  with_layout(vise + "circle w 4.3 3.9 0.1\ncircle moon 200 200 5\n", () => {
+    expect run_lace("in") == stopped_by_overlap(vise + rest)
   })
 }
 

@@ -1,6 +1,8 @@
 // What the plates and the flat print show, and the lines that count their pixels.
 import server/scenarios { CommandResult, read_file, run_command, write_file }
-import ../main { black_count_of, is_saved, pixels_of, refusal, run_lace, with_layout }
+import ../main {
+  black_count_of, is_saved, pixels_of, refusal, run_lace, stopped_by_overlap, with_layout,
+}
 import ../pictures { Pixel, black_pixel, ivory_pixel, paper_pixel }
 import ../samples { exact_gasket, gasket_plate_lines, inked_gasket, trio }
 
@@ -78,11 +80,8 @@ test "an overlap stops the plates, and leaves earlier ones as they were" with sc
   options = each("--plates out", "--plates out --marks 1")
   with_layout(circles + "ink madder #b8323c p q\n", () => {
     write_file("out-madder.ppm", "an earlier plate")
-    expect run_lace("in {options}") == CommandResult {
-      exit_code: 1,
-      stdout: circles + "overlap: p and q are 4 too close\n",
-      stderr: "lace: circles still overlap, so no print was made\n",
-    }
+    expect run_lace("in {options}")
+      == stopped_by_overlap(circles + "overlap: p and q are 4 too close\n")
 
     expect read_file("out-madder.ppm") == "an earlier plate"
   })

@@ -107,6 +107,9 @@ test "a plate never replaces a picture that the same run made" with scenarios {
 
       expect pixels_of(name).has(ivory_pixel)
     }
+
+    // The run stops as soon as that can be seen, so not even the first plate is saved.
+    expect not is_saved("out-madder.ppm")
   })
 }
 

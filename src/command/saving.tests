@@ -1,7 +1,7 @@
 // Where each picture is saved, and what's left when one can't be.
 import server/scenarios { read_file, read_file_bytes, write_file }
 import ../main { black_count_of, is_saved, make_link, pixels_of, run_lace, with_layout }
-import ../samples { exact_gasket, gasket_plate_lines, inked_gasket }
+import ../samples { exact_gasket, gasket_plate_lines, inked_gasket, trio }
 
 test "the diagram is saved" with scenarios {
   (arguments, path) = each(("in", "circles.svg"), ("in --diagram d.svg", "d.svg"))
@@ -36,13 +36,14 @@ test "a picture that can't be saved is reported" with scenarios {
 }
 
 test "a picture that can't be saved leaves no plate lines, and no folder is made" with scenarios {
-  (options, path) = each(
-    ("--plates missing/out", "missing/out-madder.ppm"),
-    ("--plates out --print missing/p", "missing/p"),
+  (text, circles, options, path) = each(
+    (inked_gasket, exact_gasket, "--plates missing/out", "missing/out-madder.ppm"),
+    (inked_gasket, exact_gasket, "--plates out --print missing/p", "missing/p"),
+    (trio + "ink red #b8323c a b c\n", trio, "--plates missing/out", "missing/out-red.ppm"),
   )
-  with_layout(inked_gasket, () => {
+  with_layout(text, () => {
     outcome = run_lace("in {options}")
-    expect outcome.exit_code == 3 and outcome.stdout == exact_gasket
+    expect outcome.exit_code == 3 and outcome.stdout == circles
     expect outcome.stderr.contains(path)
     expect not is_saved(path) and not is_saved("out-madder.ppm")
   })
