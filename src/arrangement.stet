@@ -3,7 +3,7 @@ import ./geometry { Circle, Pair, Tolerance, collisions, is_in_order, pairs_wher
 import ./layout { Layout, Sketch }
 import ./mirrors { are_apart }
 import ./parts { Part, Partition }
-import ./settling { Approach, approaches, direct, keeps_pins, settle }
+import ./settling { Approach, approaches, cautious_pliancies, direct_pliancy, keeps_pins, settle }
 
 // A search does this much work in about a third of a second.
 const brief_work = 20_000_000
@@ -260,6 +260,7 @@ fn meet_directly(sketches: [Sketch], contacts: [Pair], tolerance: Tolerance) -> 
   claim if result is some(circles) { was_settled_for_met_contacts(circles, tolerance) }
 
   if not contacts.any(pair => is_far_off(sketches, pair)) { return none }
+  direct = Approach { manner: :direct, pliancy: direct_pliancy }
   circles = limit_sizes(sketches, settle(sketches, contacts, direct))
   if fits(sketches, contacts, circles, tolerance) { circles } else { none }
 }
@@ -276,7 +277,7 @@ fn meet_cautiously(
 
   // If only the size limit is in the way, the circles may get there by moving rather than resizing.
   var starts = copy sketches
-  for pliancy in [1.0, 0.1, 0.0] {
+  for pliancy in cautious_pliancies {
     var beyond_limit: List<Circle>? = none
     for approach in approaches(starts) {
       settled = settle(starts, contacts, Approach { ..approach, pliancy, max_work })

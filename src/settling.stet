@@ -25,25 +25,41 @@ const min_factor = 0.1
 // Each circle has three unknowns: its shift in x, its shift in y and its growth.
 const unknowns_per_circle = 3
 
+// Cautious steps close a long gap partly by growing, so a necklace swells and buckles before it
+// gets there. A direct search heeds only the contacts, and takes full steps until one fails, which
+// brings all the beads there together. This table has all that `settle` does differently for it.
+// A search that `retries` takes a failed step again with more damping.
+pub table Manner | heeds_overlaps: Bool | first_damping: F64 | retries: Bool | shrink: Shrink {
+  cautious       | true                 | 1.0                | true          | shrink_gently
+  direct         | false                | min_damping        | false         | shrink_fully
+}
+
+// A cautious search tries each in turn, for as long as only the size limit is in its way.
+pub const cautious_pliancies = [1.0, 0.1, 0.0]
+
+// With more, the long way would turn slight errors in a necklace's sketch into very unequal beads.
+pub const direct_pliancy = 0.01
+
+// Turns a step's negative growth into a factor for the radius, which has to stay above 0.
+pub type Shrink = fn(F64) -> F64
+
+fn shrink_gently(growth: F64) -> F64 { 1.0 / (1.0 - growth) }
+
+fn shrink_fully(growth: F64) -> F64 { max(1.0 + growth, min_factor) }
+
 // A way to search. Each free circle starts by being disturbed by up to `shake` radii, the same way
 // on every run. No change is measured in a length of more than `max_stride` smallest radii.
 // `pliancy` is how readily circles resize: as readily as they move at 1, and not at all at 0.
-// A search that `is_direct` heeds only the contacts, and takes full steps until one fails. Any
-// search stops once it has done `max_work`, as the solver counts it.
+// The search stops once it has done `max_work`, as the solver counts it.
 pub data Approach {
+  manner: Manner = :cautious,
   shake: F64 = 0.0,
   max_stride: F64 = F64.infinity(),
   pliancy: F64 = 1.0,
-  is_direct: Bool = false,
   max_work: Int = Int.max_value(),
 }
 
-// Cautious steps close a long gap partly by growing, so a necklace swells and buckles before it
-// gets there. A full step takes all its beads there together. They resize reluctantly, or the long
-// way would turn slight errors in the sketch into very unequal beads.
-pub const direct = Approach { is_direct: true, pliancy: 0.01 }
-
-// Returns the approaches that are worth trying on these circles, best first.
+// Returns the cautious approaches that are worth trying on these circles, best first.
 pub fn approaches(sketches: [Sketch]) -> List<Approach> {
   // Circles that are placed symmetrically, as in a straight line, can balance with no way to tip.
   var worth_trying: List<Approach> = [Approach {}, Approach { shake: 0.5 }]
@@ -80,13 +96,12 @@ pub fn settle(
   goal = Goal {
     sketches,
     contacts: Set.of(contacts),
+    approach,
     stride_limit: approach.stride_limit(sketches),
-    pliancy: approach.pliancy,
-    is_direct: approach.is_direct,
   }
 
   var circles = goal.shaken(approach.shake), work_left = approach.max_work
-  var damping = if approach.is_direct { min_damping } else { 1.0 }
+  var damping = approach.manner.first_damping
   var equations = goal.equations(circles)
   for _ in 0..max_steps {
     strain = total_strain(equations)
@@ -101,23 +116,17 @@ pub fn settle(
       if trial_strain > stalled * strain { break }
       equations = trial_equations
       damping = max(damping / 3.0, min_damping)
-    } else if approach.is_direct {
-      break
-    } else {
+    } else if approach.manner.retries {
       damping *= 4.0
+    } else {
+      break
     }
   }
 
   circles
 }
 
-type Goal {
-  sketches: [Sketch],
-  contacts: Set<Pair>,
-  stride_limit: F64,
-  pliancy: F64,
-  is_direct: Bool,
-}
+type Goal { sketches: [Sketch], contacts: Set<Pair>, approach: Approach, stride_limit: F64 }
 
 fn Goal.shaken(self, shake: F64) -> List<Circle> {
   claim keeps_pins(@sketches, result)
@@ -131,7 +140,7 @@ fn Goal.shaken(self, shake: F64) -> List<Circle> {
 // Returns an equation for each contact, and for each other pair that has to be pushed apart.
 fn Goal.equations(self, circles: [Circle]) -> List<Equation> {
   var pairs = copy @contacts
-  if not @is_direct { pairs.extend(collisions(circles)) }
+  if @approach.manner.heeds_overlaps { pairs.extend(collisions(circles)) }
   pairs.filter_map(pair => @equation(circles, pair))
 }
 
@@ -163,7 +172,7 @@ fn Goal.terms(self, index: Size, circle: Circle, other: Circle, away: Point) -> 
   shift = away.scale(@shift_stride(index, circle))
 
   // No amount of shrinking frees a circle whose center is buried, so it has to move out first.
-  is_buried = not @is_direct and other.contains(circle.center)
+  is_buried = @approach.manner.heeds_overlaps and other.contains(circle.center)
   growth = if is_buried { 0.0 } else { -@growth_stride(circle) }
   [
     Term { unknown: at, coefficient: shift.x },
@@ -178,7 +187,9 @@ fn Goal.shift_stride(self, index: Size, circle: Circle) -> F64 {
   min(max(@sketches[index].circle.radius, circle.radius), @stride_limit)
 }
 
-fn Goal.growth_stride(self, circle: Circle) -> F64 { @pliancy * min(circle.radius, @stride_limit) }
+fn Goal.growth_stride(self, circle: Circle) -> F64 {
+  @approach.pliancy * min(circle.radius, @stride_limit)
+}
 
 fn total_strain(equations: [Equation]) -> F64 {
   equations.sum(equation => equation.target * equation.target)
@@ -197,12 +208,6 @@ fn Goal.apply_changes(self, circles: [Circle], changes: [F64]) -> List<Circle> {
 }
 
 fn Goal.changed(self, circle: Circle, shift: Point, growth: F64) -> Circle {
-  // No step may make a radius negative. A cautious one divides it, and so shrinks it too little.
-  factor = if growth >= 0.0 or @is_direct {
-    max(1.0 + growth, min_factor)
-  } else {
-    1.0 / (1.0 - growth)
-  }
-
+  factor = if growth >= 0.0 { 1.0 + growth } else { @approach.manner.shrink(growth) }
   Circle { center: circle.center + shift, radius: circle.radius * factor }
 }
