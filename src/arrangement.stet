@@ -1,9 +1,12 @@
 // The adjusted circles, and what's still wrong with them.
+import ./adjusting_rules {
+  keeps_pins, keeps_pins_and_radii, keeps_sizes, keeps_the_rules, was_adjusted_for_met_contacts,
+}
 import ./geometry { Circle, Pair, Tolerance, collisions, is_in_order, pairs_where }
 import ./layout { Layout, Sketch }
 import ./mirrors { are_apart }
 import ./parts { Part, Partition }
-import ./settling { Approach, approaches, cautious_pliancies, direct_pliancy, keeps_pins, settle }
+import ./settling { Approach, approaches, cautious_pliancies, direct_pliancy, settle }
 
 // A search does this much work in about a third of a second.
 const brief_work = 20_000_000
@@ -64,18 +67,9 @@ pub fn arrange(layout: Layout, tolerance: Tolerance) -> Arrangement {
   Arrangement { circles, unmet, overlaps }
 }
 
-spec fn keeps_sizes(sketches: [Sketch], circles: [Circle]) -> Bool {
-  circles.size == sketches.size and every i in 0..sketches.size {
-    drawn = sketches[i].circle.radius
-    if drawn > 0.0 { drawn / 10.0 <= circles[i].radius <= drawn * 10.0 }
-  }
-}
-
 // When contacts conflict, this favors those that were sketched closest to touching.
 fn meet_most_contacts(layout: Layout, tolerance: Tolerance) -> List<Circle> {
-  claim keeps_pins(layout.sketches, result)
-  claim keeps_sizes(layout.sketches, result)
-  claim was_adjusted_for_met_contacts(result, tolerance)
+  claim keeps_the_rules(layout.sketches, result, tolerance)
 
   sketches = lift_out_wedged(layout.sketches, tolerance)
   drawn = sketches.map(sketch => sketch.circle)
@@ -89,9 +83,7 @@ fn meet_most_contacts(layout: Layout, tolerance: Tolerance) -> List<Circle> {
 
 // Returns circles that meet all these contacts without overlapping, if it can find any.
 fn meet_everywhere(sketches: [Sketch], contacts: [Pair], tolerance: Tolerance) -> List<Circle>? {
-  claim if result is some(circles) { keeps_pins(sketches, circles) }
-  claim if result is some(circles) { keeps_sizes(sketches, circles) }
-  claim if result is some(circles) { was_adjusted_for_met_contacts(circles, tolerance) }
+  claim if result is some(circles) { keeps_the_rules(sketches, circles, tolerance) }
 
   circles = meet_in_parts(sketches, contacts, tolerance).circles
   if fits(sketches, contacts, circles, tolerance) { circles } else { none }
@@ -175,26 +167,10 @@ fn meet_in_parts(sketches: [Sketch], contacts: [Pair], tolerance: Tolerance) -> 
   Attempt { circles, collisions: collided, stuck }
 }
 
-spec fn was_adjusted_for_met_contacts(circles: [Circle], tolerance: Tolerance) -> Bool {
-  was_settled_for_met_contacts(circles, tolerance)
-    or any meet_in_parts(_, wanted, _) returned attempt {
-      identical(attempt.circles[..], circles)
-        and every pair in wanted { pair.touches(circles, tolerance) }
-    }
-}
-
-spec fn was_settled_for_met_contacts(circles: [Circle], tolerance: Tolerance) -> Bool {
-  any settle(sketches, wanted, _) returned settled {
-    identical(limit_sizes(sketches, settled)[..], circles)
-      and every pair in wanted { pair.touches(circles, tolerance) }
-  }
-}
-
 // A free circle can be pushed from every side, with no way out. That would spoil every attempt at
 // the contacts, so such a circle starts again to the right of all the others.
 fn lift_out_wedged(sketches: [Sketch], tolerance: Tolerance) -> List<Sketch> {
-  claim has_same_pins(sketches, result)
-  claim has_same_radii(sketches, result)
+  claim keeps_pins_and_radii(sketches, result)
 
   // The others settle differently once a circle is out, and that can wedge one of them in turn.
   var lifted = copy sketches
@@ -228,26 +204,11 @@ fn wedged_circles(sketches: [Sketch], tolerance: Tolerance) -> List<Size> {
   if too_small.is_empty() { stuck } else { too_small }
 }
 
-spec fn has_same_pins(before: [Sketch], after: [Sketch]) -> Bool {
-  after.size == before.size and every i in 0..before.size {
-    if before[i].is_pinned {
-      after[i].is_pinned and identical(after[i].circle, before[i].circle)
-    }
-  }
-}
-
-spec fn has_same_radii(before: [Sketch], after: [Sketch]) -> Bool {
-  after.size == before.size
-    and every i in 0..before.size { identical(after[i].circle.radius, before[i].circle.radius) }
-}
-
 // Searches for one part's circles, all together. The cautious searches are preferred, but where
 // they tangle they can take minutes, so they get only a little time if the direct one has an
 // answer.
 fn meet_all(sketches: [Sketch], contacts: [Pair], tolerance: Tolerance) -> List<Circle>? {
-  claim if result is some(circles) { keeps_pins(sketches, circles) }
-  claim if result is some(circles) { keeps_sizes(sketches, circles) }
-  claim if result is some(circles) { was_settled_for_met_contacts(circles, tolerance) }
+  claim if result is some(circles) { keeps_the_rules(sketches, circles, tolerance) }
 
   answer = meet_directly(sketches, contacts, tolerance)
   max_work = if answer is none { Int.max_value() } else { brief_work }
@@ -255,9 +216,7 @@ fn meet_all(sketches: [Sketch], contacts: [Pair], tolerance: Tolerance) -> List<
 }
 
 fn meet_directly(sketches: [Sketch], contacts: [Pair], tolerance: Tolerance) -> List<Circle>? {
-  claim if result is some(circles) { keeps_pins(sketches, circles) }
-  claim if result is some(circles) { keeps_sizes(sketches, circles) }
-  claim if result is some(circles) { was_settled_for_met_contacts(circles, tolerance) }
+  claim if result is some(circles) { keeps_the_rules(sketches, circles, tolerance) }
 
   if not contacts.any(pair => is_far_off(sketches, pair)) { return none }
   direct = Approach { manner: :direct, pliancy: direct_pliancy }
@@ -271,9 +230,7 @@ fn meet_cautiously(
   tolerance: Tolerance,
   max_work: Int,
 ) -> List<Circle>? {
-  claim if result is some(circles) { keeps_pins(sketches, circles) }
-  claim if result is some(circles) { keeps_sizes(sketches, circles) }
-  claim if result is some(circles) { was_settled_for_met_contacts(circles, tolerance) }
+  claim if result is some(circles) { keeps_the_rules(sketches, circles, tolerance) }
 
   // If only the size limit is in the way, the circles may get there by moving rather than resizing.
   var starts = copy sketches
@@ -297,7 +254,7 @@ fn meet_cautiously(
 // A circle that grew too large may have had to reach around others. Its center then has a clear way
 // to its contacts, so it starts again from there.
 fn move_overgrown(sketches: [Sketch], settled: [Circle]) -> List<Sketch> {
-  claim has_same_pins(sketches, result) and has_same_radii(sketches, result)
+  claim keeps_pins_and_radii(sketches, result)
 
   var moved = copy sketches
   for index, sketch in sketches {
@@ -317,7 +274,7 @@ fn fits(sketches: [Sketch], contacts: [Pair], circles: [Circle], tolerance: Tole
 
 // This comes after the search, so that a contact that took too much resizing comes apart. A search
 // that slid along the limit would meet more mistaken ones, with the design distorted to that limit.
-fn limit_sizes(sketches: [Sketch], circles: [Circle]) -> List<Circle> {
+pub fn limit_sizes(sketches: [Sketch], circles: [Circle]) -> List<Circle> {
   claim keeps_sizes(sketches, result)
   claim if keeps_pins(sketches, circles) { keeps_pins(sketches, result) }
 

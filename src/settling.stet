@@ -5,6 +5,7 @@
 // Changes are measured in each circle's own radius, so the result stays close to the sketch.
 import random
 import vectors { vec2 }
+import ./adjusting_rules { keeps_pins }
 import ./geometry { Circle, Pair, Point, collisions }
 import ./layout { Sketch }
 import ./least_squares { Equation, Term }
@@ -77,12 +78,6 @@ pub fn approaches(sketches: [Sketch]) -> List<Approach> {
 
 fn Approach.stride_limit(self, sketches: [Sketch]) -> F64 {
   sketches.map(sketch => @max_stride * sketch.circle.radius).min() else F64.infinity()
-}
-
-pub spec fn keeps_pins(sketches: [Sketch], circles: [Circle]) -> Bool {
-  circles.size == sketches.size and every i in 0..sketches.size {
-    if sketches[i].is_pinned { identical(circles[i], sketches[i].circle) }
-  }
 }
 
 // Returns the best arrangement that it finds. The caller has to check whether that's good enough.
