@@ -1,7 +1,8 @@
 // What the claims say of adjusted circles, at every level from one search to the whole layout.
-import ./arrangement { limit_sizes }
+import ./arrangement
 import ./geometry { Circle, Pair, Tolerance }
 import ./layout { Sketch }
+import ./searching { limit_sizes }
 import ./settling { settle }
 
 pub spec fn keeps_the_rules(sketches: [Sketch], circles: [Circle], tolerance: Tolerance) -> Bool {

@@ -2,14 +2,12 @@
 import ./adjusting_rules {
   keeps_pins, keeps_pins_and_radii, keeps_sizes, keeps_the_rules, was_adjusted_for_met_contacts,
 }
-import ./geometry { Circle, Pair, Tolerance, collisions, is_in_order, pairs_where }
+import ./geometry { Circle, Pair, Tolerance, collisions, is_in_order, overlapping_pairs }
 import ./layout { Layout, Sketch }
 import ./mirrors { are_apart }
 import ./parts { Part, Partition }
-import ./settling { Approach, approaches, cautious_pliancies, direct_pliancy, settle }
-
-// A search does this much work in about a third of a second.
-const brief_work = 20_000_000
+import ./searching { fits, is_adjustable, limit_sizes, search }
+import ./settling { settle }
 
 pub data Arrangement {
   circles: List<Circle>,  // These are in the same order as the layout's sketches.
@@ -147,7 +145,7 @@ fn meet_in_parts(sketches: [Sketch], contacts: [Pair], tolerance: Tolerance) -> 
 
       if finished.has(part.members) { continue }
       finished.add(part.members)
-      if meet_all(part.sketches(sketches), part.contacts, tolerance) is some(found) {
+      if search(part.sketches(sketches), part.contacts, tolerance) is some(found) {
         for place, index in part.members {
           invariant keeps_sizes(sketches, circles)
 
@@ -202,100 +200,6 @@ fn wedged_circles(sketches: [Sketch], tolerance: Tolerance) -> List<Size> {
     index => sketches[index].nearest_allowed(settled[index].radius) > settled[index].radius
   )
   if too_small.is_empty() { stuck } else { too_small }
-}
-
-// Searches for one part's circles, all together. The cautious searches are preferred, but where
-// they tangle they can take minutes, so they get only a little time if the direct one has an
-// answer.
-fn meet_all(sketches: [Sketch], contacts: [Pair], tolerance: Tolerance) -> List<Circle>? {
-  claim if result is some(circles) { keeps_the_rules(sketches, circles, tolerance) }
-
-  answer = meet_directly(sketches, contacts, tolerance)
-  max_work = if answer is none { Int.max_value() } else { brief_work }
-  meet_cautiously(sketches, contacts, tolerance, max_work) else answer
-}
-
-fn meet_directly(sketches: [Sketch], contacts: [Pair], tolerance: Tolerance) -> List<Circle>? {
-  claim if result is some(circles) { keeps_the_rules(sketches, circles, tolerance) }
-
-  if not contacts.any(pair => is_far_off(sketches, pair)) { return none }
-  direct = Approach { manner: :direct, pliancy: direct_pliancy }
-  circles = limit_sizes(sketches, settle(sketches, contacts, direct))
-  if fits(sketches, contacts, circles, tolerance) { circles } else { none }
-}
-
-fn meet_cautiously(
-  sketches: [Sketch],
-  contacts: [Pair],
-  tolerance: Tolerance,
-  max_work: Int,
-) -> List<Circle>? {
-  claim if result is some(circles) { keeps_the_rules(sketches, circles, tolerance) }
-
-  // If only the size limit is in the way, the circles may get there by moving rather than resizing.
-  var starts = copy sketches
-  for pliancy in cautious_pliancies {
-    var beyond_limit: List<Circle>? = none
-    for approach in approaches(starts) {
-      settled = settle(starts, contacts, Approach { ..approach, pliancy, max_work })
-      circles = limit_sizes(starts, settled)
-      if fits(sketches, contacts, circles, tolerance) { return circles }
-      if beyond_limit is none and fits(sketches, contacts, settled, tolerance) {
-        beyond_limit = settled
-      }
-    }
-
-    starts = move_overgrown(starts, try beyond_limit)
-  }
-
-  none
-}
-
-// A circle that grew too large may have had to reach around others. Its center then has a clear way
-// to its contacts, so it starts again from there.
-fn move_overgrown(sketches: [Sketch], settled: [Circle]) -> List<Sketch> {
-  claim keeps_pins_and_radii(sketches, result)
-
-  var moved = copy sketches
-  for index, sketch in sketches {
-    circle = settled[index]
-    if not sketch.is_pinned and circle.radius > sketch.nearest_allowed(circle.radius) {
-      moved[index].circle.center = circle.center
-    }
-  }
-
-  moved
-}
-
-fn fits(sketches: [Sketch], contacts: [Pair], circles: [Circle], tolerance: Tolerance) -> Bool {
-  contacts.all(pair => pair.touches(circles, tolerance))
-    and not overlapping_pairs(circles, tolerance).any(pair => is_adjustable(sketches, pair))
-}
-
-// This comes after the search, so that a contact that took too much resizing comes apart. A search
-// that slid along the limit would meet more mistaken ones, with the design distorted to that limit.
-pub fn limit_sizes(sketches: [Sketch], circles: [Circle]) -> List<Circle> {
-  claim keeps_sizes(sketches, result)
-  claim if keeps_pins(sketches, circles) { keeps_pins(sketches, result) }
-
-  List.filled_by(sketches.size, index => {
-    (sketch, circle) = (sketches[index], circles[index])
-    if sketch.is_pinned { return sketch.circle }
-    Circle { ..circle, radius: sketch.nearest_allowed(circle.radius) }
-  })
-}
-
-fn overlapping_pairs(circles: [Circle], tolerance: Tolerance) -> List<Pair> {
-  pairs_where(circles, (one, other) => one.overlaps(other, tolerance))
-}
-
-fn is_adjustable(sketches: [Sketch], pair: Pair) -> Bool {
-  not (sketches[pair.first].is_pinned and sketches[pair.second].is_pinned)
-}
-
-fn is_far_off(sketches: [Sketch], pair: Pair) -> Bool {
-  (one, other) = (sketches[pair.first].circle, sketches[pair.second].circle)
-  one.clearance(other).abs() > min(one.radius, other.radius)
 }
 
 fn roughness(layout: Layout, pair: Pair) -> F64 {

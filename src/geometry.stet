@@ -115,6 +115,10 @@ pub fn pairs_where(circles: [Circle], is_wanted: fn(Circle, Circle) -> Bool) -> 
   pairs
 }
 
+pub fn overlapping_pairs(circles: [Circle], tolerance: Tolerance) -> List<Pair> {
+  pairs_where(circles, (one, other) => one.overlaps(other, tolerance))
+}
+
 // Returns the pairs that have run into one another, however slightly.
 pub fn collisions(circles: [Circle]) -> List<Pair> {
   pairs_where(circles, (one, other) => one.clearance(other) < 0.0)
