@@ -1,7 +1,7 @@
 // What the claims say of adjusted circles, at every level from one search to the whole layout.
-import ./arrangement
 import ./geometry { Circle, Pair, Tolerance }
 import ./layout { Sketch }
+import ./parts { adjust_parts }
 import ./searching { limit_sizes }
 import ./settling { settle }
 
@@ -25,17 +25,19 @@ pub spec fn keeps_sizes(sketches: [Sketch], circles: [Circle]) -> Bool {
 }
 
 // The circles come from a call that was given only contacts that they meet. That's `settle` if they
-// were found all together, and `meet_in_parts` if they were pieced together from parts.
+// were found all together, and `adjust_parts` if they were pieced together from parts.
 pub spec fn was_adjusted_for_met_contacts(circles: [Circle], tolerance: Tolerance) -> Bool {
   (any settle(sketches, wanted, _) returned settled {
     identical(limit_sizes(sketches, settled)[..], circles) and are_met(wanted, circles, tolerance)
   })
-    or (any arrangement.meet_in_parts(_, wanted, _) returned attempt {
-      identical(attempt.circles[..], circles) and are_met(wanted, circles, tolerance)
+    or (any adjust_parts(_, wanted, _) returned attempt {
+      attempt.circles is some(pieced)
+        and identical(pieced[..], circles)
+        and are_met(wanted, circles, tolerance)
     })
 }
 
-spec fn are_met(contacts: [Pair], circles: [Circle], tolerance: Tolerance) -> Bool {
+pub spec fn are_met(contacts: [Pair], circles: [Circle], tolerance: Tolerance) -> Bool {
   every pair in contacts { pair.touches(circles, tolerance) }
 }
 

@@ -2,11 +2,11 @@
 import ./adjusting_rules {
   keeps_pins, keeps_pins_and_radii, keeps_sizes, keeps_the_rules, was_adjusted_for_met_contacts,
 }
-import ./geometry { Circle, Pair, Tolerance, collisions, is_in_order, overlapping_pairs }
+import ./geometry { Circle, Pair, Tolerance, is_in_order, overlapping_pairs }
 import ./layout { Layout, Sketch }
 import ./mirrors { are_apart }
-import ./parts { Part, Partition }
-import ./searching { fits, is_adjustable, limit_sizes, search }
+import ./parts { Partition, adjust_parts }
+import ./searching { is_adjustable, limit_sizes }
 import ./settling { settle }
 
 pub data Arrangement {
@@ -74,17 +74,9 @@ fn meet_most_contacts(layout: Layout, tolerance: Tolerance) -> List<Circle> {
   contacts = layout.contacts
     .filter(pair => is_adjustable(sketches, pair) or pair.touches(drawn, tolerance))
     .sorted_by(pair => roughness(layout, pair))
-  meet_everywhere(sketches, contacts, tolerance)
-    else meet_everywhere(sketches, choose_in_parts(sketches, contacts, tolerance), tolerance)
+  adjust_parts(sketches, contacts, tolerance).circles
+    else adjust_parts(sketches, choose_in_parts(sketches, contacts, tolerance), tolerance).circles
     else limit_sizes(sketches, settle(sketches, []))
-}
-
-// Returns circles that meet all these contacts without overlapping, if it can find any.
-fn meet_everywhere(sketches: [Sketch], contacts: [Pair], tolerance: Tolerance) -> List<Circle>? {
-  claim if result is some(circles) { keeps_the_rules(sketches, circles, tolerance) }
-
-  circles = meet_in_parts(sketches, contacts, tolerance).circles
-  if fits(sketches, contacts, circles, tolerance) { circles } else { none }
 }
 
 // Each part chooses among its own contacts. Parts that then run into one another choose again as
@@ -100,7 +92,7 @@ fn choose_in_parts(sketches: [Sketch], contacts: [Pair], tolerance: Tolerance) -
       }))
     }
 
-    if not partition.join(meet_in_parts(sketches, kept, tolerance).collisions) { return kept }
+    if not partition.join(adjust_parts(sketches, kept, tolerance).collisions) { return kept }
   }
 }
 
@@ -113,7 +105,7 @@ fn choose_contacts(sketches: [Sketch], contacts: [Pair], tolerance: Tolerance) -
   var batches: List<List<Pair>> = [contacts.filter(pair => is_adjustable(sketches, pair))]
   while batches.pop() is some(batch) and not batch.is_empty() {
     wanted = (copy kept) + batch
-    if meet_in_parts(sketches, wanted, tolerance).stuck.is_empty() {
+    if adjust_parts(sketches, wanted, tolerance).stuck.is_empty() {
       kept = wanted
     } else if batch.size > 1 {
       half = batch.size / 2
@@ -125,46 +117,6 @@ fn choose_contacts(sketches: [Sketch], contacts: [Pair], tolerance: Tolerance) -
   kept
 }
 
-// `collisions` are the pairs that ran into one another on the way. `stuck` are the parts that
-// couldn't be adjusted, and if there are any, the circles are unfinished.
-data Attempt { circles: List<Circle>, collisions: List<Pair>, stuck: List<Part> }
-
-// A search shakes, slows and stops for all of its circles at once, so each part gets its own. Parts
-// that then run into one another start again from their sketches, as one.
-fn meet_in_parts(sketches: [Sketch], contacts: [Pair], tolerance: Tolerance) -> Attempt {
-  claim keeps_pins(sketches, result.circles)
-  claim keeps_sizes(sketches, result.circles)
-
-  var partition = Partition(sketches, contacts), finished = Set<List<Size>>()
-  var circles = sketches.map(sketch => sketch.circle), collided = List<Pair>(), stuck = List<Part>()
-  loop {
-    invariant keeps_sizes(sketches, circles)
-
-    for part in partition.parts(contacts) {
-      invariant keeps_sizes(sketches, circles)
-
-      if finished.has(part.members) { continue }
-      finished.add(part.members)
-      if search(part.sketches(sketches), part.contacts, tolerance) is some(found) {
-        for place, index in part.members {
-          invariant keeps_sizes(sketches, circles)
-
-          circles[index] = found[place]
-        }
-      } else {
-        stuck.push(part)
-      }
-    }
-
-    if not stuck.is_empty() { break }
-    latest = collisions(circles)
-    if not partition.join(latest) { break }
-    collided.extend(latest)
-  }
-
-  Attempt { circles, collisions: collided, stuck }
-}
-
 // A free circle can be pushed from every side, with no way out. That would spoil every attempt at
 // the contacts, so such a circle starts again to the right of all the others.
 fn lift_out_wedged(sketches: [Sketch], tolerance: Tolerance) -> List<Sketch> {
@@ -173,7 +125,7 @@ fn lift_out_wedged(sketches: [Sketch], tolerance: Tolerance) -> List<Sketch> {
   // The others settle differently once a circle is out, and that can wedge one of them in turn.
   var lifted = copy sketches
   for _ in sketches {
-    stuck = meet_in_parts(lifted, [], tolerance).stuck
+    stuck = adjust_parts(lifted, [], tolerance).stuck
     if stuck.is_empty() { break }
     wedged = stuck.flat_map(
       part => wedged_circles(part.sketches(lifted), tolerance).map(place => part.members[place])

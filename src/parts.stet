@@ -1,7 +1,58 @@
-// The parts of a layout that have nothing to do with one another.
+// Adjusts the parts of a layout that have nothing to do with one another, each by itself.
 import graph { UnionFind }
-import ./geometry { Pair, collisions }
+import ./adjusting_rules { are_met, keeps_pins, keeps_sizes }
+import ./geometry { Circle, Pair, Tolerance, collisions }
 import ./layout { Sketch }
+import ./searching { all_touch, are_clear, search }
+
+pub data Attempt {
+  circles: List<Circle>?,  // There are none unless they meet every contact and get clear.
+  collisions: List<Pair>,  // These pairs ran into one another on the way.
+  stuck: List<Part>,       // The search failed for these parts.
+}
+
+// A search shakes, slows and stops for all of its circles at once, so each part gets its own. Parts
+// that then run into one another start again from their sketches, as one.
+pub fn adjust_parts(sketches: [Sketch], contacts: [Pair], tolerance: Tolerance) -> Attempt {
+  claim if result.circles is some(circles) {
+    keeps_pins(sketches, circles)
+      and keeps_sizes(sketches, circles)
+      and are_met(contacts, circles, tolerance)
+  }
+
+  var partition = Partition(sketches, contacts), finished = Set<List<Size>>()
+  var circles = sketches.map(sketch => sketch.circle), collided = List<Pair>(), stuck = List<Part>()
+  loop {
+    invariant keeps_sizes(sketches, circles)
+
+    for part in partition.parts(contacts) {
+      invariant keeps_sizes(sketches, circles)
+
+      if finished.has(part.members) { continue }
+      finished.add(part.members)
+      if search(part.sketches(sketches), part.contacts, tolerance) is some(found) {
+        for place, index in part.members {
+          invariant keeps_sizes(sketches, circles)
+
+          circles[index] = found[place]
+        }
+      } else {
+        stuck.push(part)
+      }
+    }
+
+    if not stuck.is_empty() { break }
+    latest = collisions(circles)
+    if not partition.join(latest) { break }
+    collided.extend(latest)
+  }
+
+  // A search aims at exact contacts, so it can fail for a part that's already within the tolerance.
+  // That part is kept as it is. If no part is stuck, the loop has ruled out overlaps.
+  is_fit = all_touch(contacts, circles, tolerance)
+    and (stuck.is_empty() or are_clear(sketches, circles, tolerance))
+  Attempt { circles: if is_fit { circles } else { none }, collisions: collided, stuck }
+}
 
 // `members` are positions in the whole layout, in order. `contacts` are between positions in
 // `members`, so that the part can be adjusted just as a layout of its own would be.

@@ -70,9 +70,17 @@ fn move_overgrown(sketches: [Sketch], settled: [Circle]) -> List<Sketch> {
   moved
 }
 
-pub fn fits(sketches: [Sketch], contacts: [Pair], circles: [Circle], tolerance: Tolerance) -> Bool {
+fn fits(sketches: [Sketch], contacts: [Pair], circles: [Circle], tolerance: Tolerance) -> Bool {
+  all_touch(contacts, circles, tolerance) and are_clear(sketches, circles, tolerance)
+}
+
+pub fn all_touch(contacts: [Pair], circles: [Circle], tolerance: Tolerance) -> Bool {
   contacts.all(pair => pair.touches(circles, tolerance))
-    and not overlapping_pairs(circles, tolerance).any(pair => is_adjustable(sketches, pair))
+}
+
+// Two pinned circles may overlap, since no search could part them.
+pub fn are_clear(sketches: [Sketch], circles: [Circle], tolerance: Tolerance) -> Bool {
+  not overlapping_pairs(circles, tolerance).any(pair => is_adjustable(sketches, pair))
 }
 
 // This comes after the search, so that a contact that took too much resizing comes apart. A search
