@@ -1,7 +1,7 @@
 import math { pi, tau }
 import random
 import vectors { vec2 }
-import ./layout { parse }
+import ./layout { Sketch, parse }
 import ./packings { Packing }
 import ./samples { doily, flower, gasket, posy, trio, twins, vise }
 import ./scribbles { Scribbles, layout_of }
