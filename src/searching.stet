@@ -38,6 +38,8 @@ fn search_cautiously(
   // If only the size limit is in the way, the circles may get there by moving rather than resizing.
   var starts = copy sketches
   for pliancy in cautious_pliancies {
+    invariant keeps_pins_and_radii(sketches, starts)
+
     var beyond_limit: List<Circle>? = none
     for approach in approaches(starts) {
       settled = settle(starts, contacts, Approach { ..approach, pliancy, max_work })
