@@ -1,5 +1,7 @@
 // The command: reads a layout of circles, adjusts them, and saves a diagram, a print and
 // any plates.
+part run_files
+
 import cli
 import io
 import system
@@ -44,16 +46,10 @@ table Cause    | exit_code: u8 {
 
 type Failure { cause: Cause, message: Text }
 
-type NamedFile { path: Path, role: Text }
-
 // Files change only by these two calls, and neither is given a path that leads to the layout.
 claim never uses files except [files.read, io.save, io.save_with]
 claim before io.save(path, _) { is_not_the_layout(path) }
 claim before io.save_with(path, _, _) { is_not_the_layout(path) }
-
-// A link can be made at any time, so that's asked again after whatever may have taken a while.
-claim before io.save(path, _) { is_still_not_the_layout(path) }
-claim before io.save_with(path, _, _) { is_still_not_the_layout(path) }
 
 // Nor does the print or a plate replace an earlier picture. That's asked once the picture exists.
 claim before io.save_with(path, _, _) {
@@ -64,15 +60,13 @@ claim before io.save_with(path, _, _) {
   after io.save_with(earlier, _, _) returned _ { io.is_same_file(earlier, path) returned false }
 }
 
+// The path was compared with the layout's. A link can be made at any time, so that was done after
+// whatever may have taken a while.
 spec fn is_not_the_layout(path: Path) -> Bool {
-  last cli.read<Options> returned options
-    and io.is_same_file(options.layout.path(), path) returned false
-}
-
-spec fn is_still_not_the_layout(path: Path) -> Bool {
   last cli.read<Options> returned options and {
     source = options.layout.path()
-    (after arrange returned _ { io.is_same_file(source, path) returned false })
+    io.is_same_file(source, path) returned false
+      and (after arrange returned _ { io.is_same_file(source, path) returned false })
       and (after diagram returned _ { io.is_same_file(source, path) returned false })
       and (after chosen_frame returned _ { io.is_same_file(source, path) returned false })
       and (after io.write_stdout returned _ { io.is_same_file(source, path) returned false })
@@ -117,46 +111,14 @@ fn refuse_unfit_marks(options: Options, rough: Layout) {
   }
 }
 
-// An ink's name can't change the folder. A link there is followed, as one at the print's path is.
-fn plate_file(prefix: Path, ink: Ink) -> NamedFile {
-  path: Path = "{prefix}-{ink.name}.ppm"
-  NamedFile { path: path.any_links(), role: "the {ink.name} plate" }
-}
-
-fn refuse_any_same_files(files: [NamedFile]) {
-  claim never fails Failure { cause: :overlap, .. }
-  claim if succeeds {
-    every second in 0..files.size {
-      every first in 0..second {
-        io.is_same_file(files[first].path, files[second].path) returned false
-      }
-    }
-  }
-
-  for index, file in files { refuse_same_file(files[..index], file) }
-}
-
-fn refuse_same_file(others: [NamedFile], file: NamedFile) {
-  claim never fails Failure { cause: :overlap, .. }
-  claim if succeeds {
-    every other in others { io.is_same_file(other.path, file.path) returned false }
-  }
-
-  for other in others {
-    is_same = io.is_same_file(other.path, file.path) catch e { fail write_failed(e) }
-    if is_same {
-      fail bad_input("{other.role} and {file.role} can't be the same file")
-    }
-  }
-}
-
 fn write_report(text: Str) {
   io.write_stdout(text) catch e { fail write_failed(e) }
 }
 
-fn save_diagram(path: Path, svg: Str) {
+fn save_diagram(files: RunFiles, svg: Str) {
   claim if succeeds { io.save returned _ }
 
+  path = files.guarded_path(:diagram)
   io.save(path, svg) catch e { fail write_failed(e) }
 }
 
@@ -180,31 +142,38 @@ fn save_picture(path: Path, picture: Lace) -> Int {
   black_count
 }
 
-fn save_print(path: Path, print: Lace) {
-  claim before save_picture(saved, picture) { saved == path and identical(picture, print) }
-  claim if succeeds { save_picture.calls.size == 1 and save_picture returned _ }
-  claim never uses files except [save_picture]
+// The print has a function of its own so that the claims on `run` can tell its save from a plate's.
+fn save_print(files: RunFiles, print: Lace) {
+  claim before save_picture(path, picture) {
+    path == files.print.path and identical(picture, print)
+  }
 
-  _ = save_picture(path, print)
+  // Only the check of its name keeps the print from being tried.
+  claim RunFiles.guarded_path failed _ or save_picture called
+
+  claim if succeeds { save_picture.calls.size == 1 and save_picture returned _ }
+  claim never uses files except [files.read, save_picture]
+  claim never fails Failure { cause: :overlap, .. }
+
+  _ = save_picture(files.guarded_path(:print), print)
 }
 
 // Each plate is traced afresh, so that memory doesn't grow with the size or the number of inks.
-// `others` are the rest of the run's files, which no plate may replace.
-fn save_plates(files: [NamedFile], print: Lace, rough: Layout, others: [NamedFile]) -> List<Int> {
+fn save_plates(files: RunFiles, print: Lace, rough: Layout) -> List<Int> {
   // Each ink's plate is saved in turn, and its own black pixels are counted.
   claim before save_picture(path, picture) {
     ink = save_picture.calls.size
-    ink < files.size
-      and path == files[ink].path
+    ink < files.plates.size
+      and path == files.plates[ink].path
       and identical(picture, plate_for(print, rough, ink))
   }
 
   claim if succeeds {
-    save_picture.calls.size == files.size and save_picture never failed
+    save_picture.calls.size == files.plates.size and save_picture never failed
   }
 
   claim if succeeds {
-    result.size == files.size
+    result.size == files.plates.size
       and every ink, black_count in result { save_picture.calls[ink].result == black_count }
   }
 
@@ -217,14 +186,13 @@ fn save_plates(files: [NamedFile], print: Lace, rough: Layout, others: [NamedFil
   }
 
   var black_counts = List<Int>()
-  for index, file in files {
+  for ink in 0..files.plates.size {
     invariant every io.save_with(saved, _, _) returned _ {
-      any earlier in files[..index] { earlier.path == saved }
+      any earlier in files.plates[..ink] { earlier.path == saved }
     }
 
-    refuse_same_file(others, file)
-    refuse_same_file(files[..index], file)
-    black_counts.push(save_picture(file.path, plate_for(print, rough, index)))
+    plate = plate_for(print, rough, ink)
+    black_counts.push(save_picture(files.guarded_path(:plate(ink)), plate))
   }
 
   black_counts
@@ -308,8 +276,8 @@ fn run(options: Options) {
     if options.diagram is some(file) { path == file.path() }
   }
 
-  claim before save_print(path, _) {
-    if options.print is some(file) { path == file.path() }
+  claim before save_print(files, _) {
+    if options.print is some(file) { files.print.path == file.path() }
   }
 
   // The plates are of the print that was saved, and each ink's goes to its own file.
@@ -320,8 +288,8 @@ fn run(options: Options) {
       and last read_layout returned found
       and identical(rough, found)
       and options.plates is some(prefix)
-      and files.size == rough.inks.size
-      and every index, file in files {
+      and files.plates.size == rough.inks.size
+      and every index, file in files.plates {
         file.path == plate_file(prefix.path(), rough.inks[index]).path
       }
   }
@@ -342,12 +310,10 @@ fn run(options: Options) {
 
   claim before io.write_stdout(_) { save_diagram returned _ }
 
-  // Once the report is out, only an overlap or the check of its name keeps the print from being
-  // tried.
+  // Once the report is out, only an overlap keeps the run from going on to the print.
   claim before save_print(_, _) { io.write_stdout returned _ }
   claim fails Failure { cause: :overlap, .. }
     or not (io.write_stdout returned _)
-    or refuse_same_file failed _
     or save_print called
 
   // A run that succeeds has left nothing out.
@@ -376,28 +342,18 @@ fn run(options: Options) {
     fail bad_input("--marks needs --plates")
   }
 
-  layout_file = NamedFile { path: options.layout.path(), role: "the layout" }
-  diagram_file = NamedFile { path: options.diagram?.path() else "circles.svg", role: "the diagram" }
-  print_file = NamedFile { path: options.print?.path() else "lace.ppm", role: "the print" }
-  rough = read_layout(layout_file.path)
-  var plate_files = List<NamedFile>()
-  if options.plates is some(prefix) {
+  rough = read_layout(options.layout.path())
+  if options.plates is not none {
     refuse_unfit_marks(options, rough)
     refuse_uninked(rough)
-    plate_files = rough.inks.map(ink => plate_file(prefix.path(), ink))
   }
 
-  var files: List<NamedFile> = [layout_file, diagram_file, print_file]
-  files.extend(plate_files)
-  refuse_any_same_files(files)
+  files = RunFiles(options, rough)
+  files.refuse_clash_early()
 
   adjusted = arrange(rough, options.tolerance)
-  svg = diagram(rough, adjusted)
-  refuse_same_file([layout_file], diagram_file)
-  save_diagram(diagram_file.path, svg)
-
-  // Two names for a new file can't be told apart until it exists, so ask again after each save.
-  refuse_any_same_files(files)
+  save_diagram(files, diagram(rough, adjusted))
+  files.refuse_clash_early()
   write_report(report(rough.sketches, adjusted, options.tolerance))
 
   mirrors = Mirrors.of(adjusted.circles, options.tolerance) else {
@@ -415,11 +371,10 @@ fn run(options: Options) {
     marks: chosen_marks(options, rough),
   }
 
-  refuse_same_file([layout_file, diagram_file], print_file)
-  save_print(print_file.path, print)
+  save_print(files, print)
   if options.plates is none { return }
-  refuse_any_same_files(files)
-  black_counts = save_plates(plate_files, print, rough, [layout_file, diagram_file, print_file])
+  files.refuse_clash_early()
+  black_counts = save_plates(files, print, rough)
   write_report(plate_lines(rough.inks, black_counts, options.size))
 }
 
