@@ -5,7 +5,7 @@ import vectors { Vec3, vec2 }
 import ./frame { Frame, Pixels }
 import ./gaps { Gap, Gaps }
 import ./geometry { Point }
-import ./inks { Light, Palette, backdrop_color, exact_bytes, ivory, pearl_color, to_bytes }
+import ./palettes { Light, Palette, backdrop_color, exact_bytes, ivory, pearl_color, to_bytes }
 import ./marks { Marks }
 import ./mirrors { Escape, Mirrors, escape_after, reflections }
 import ./pearls
@@ -123,7 +123,7 @@ fn Lace.pixel(self, gaps: Gaps, x: Size, y: Size, edit sequence: List<Size>) -> 
     :flat(palette) => {
       escape = @land(center, edit sequence) else return exact_bytes(palette.paper)
       circle = inking_circle(sequence, gaps.at(escape.point))
-      exact_bytes(if circle is some(index) { palette.inks[index] } else { palette.paper })
+      exact_bytes(if circle is some(index) { palette.circle_colors[index] } else { palette.paper })
     }
   }
 }
@@ -191,7 +191,7 @@ fn Lace.shade(
     return :backdrop(backdrop_color(palette, facet), depth)
   }
 
-  :pearl(pearl_color(palette.inks, address, facet), depth)
+  :pearl(pearl_color(palette.circle_colors, address, facet), depth)
 }
 
 // A mirror's exact center goes to infinity, where there's no depth to measure, so look beside it.
@@ -249,7 +249,7 @@ pub spec fn Lace.own_color(self, gaps: Gaps, x: Size, y: Size) -> [u8; 3] {
     ]))
     :flat(palette) => {
       circle = @own_circle(gaps, center) else return exact_bytes(palette.paper)
-      exact_bytes(palette.inks.get(circle) else palette.paper)
+      exact_bytes(palette.circle_colors.get(circle) else palette.paper)
     }
   }
 }

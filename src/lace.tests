@@ -1,12 +1,12 @@
 import random
 import ./geometry { Circle }
-import ./inks { default_ink, default_paper, in_light }
+import ./palettes { default_color, default_paper, in_light }
 import ./pictures { Pixel, paper_pixel, written }
 
 const size = 100
 
 fn palette_for(circles: [Circle]) -> Palette<Color> {
-  Palette { inks: List.filled_by(circles.size, default_ink), paper: default_paper }
+  Palette { circle_colors: List.filled_by(circles.size, default_color), paper: default_paper }
 }
 
 fn lace_of(circles: [Circle], frame: Frame) -> Lace {
@@ -80,29 +80,30 @@ test "in a flat print, dyed pearls are solid and ivory ones are striped" {
   )
   var point = in_gap
   for _, index in reverse reflected_through { point = flower[index].reflect(point) }
-  expected = if inked_by is some(index) { exact_bytes(default_ink(index)) } else { paper_pixel }
+  expected = if inked_by is some(index) { exact_bytes(default_color(index)) } else { paper_pixel }
+
   expect flat_color_at(flower, point) == expected
 }
 
 test "around the lace, only a circle that isn't a wall inks a flat print" {
   outside = vec2(5.0, 0.1)
   expect flat_color_at(flower, flower[1].reflect(outside)) == paper_pixel
-  expect flat_color_at(flower, flower[0].reflect(outside)) == exact_bytes(default_ink(0))
+  expect flat_color_at(flower, flower[0].reflect(outside)) == exact_bytes(default_color(0))
 }
 
 test "a flat pixel that's given up is bare paper" {
   point = flower[2].reflect(flower[1].reflect(in_gap))
-  expect flat_color_at(flower, point, 2) == exact_bytes(default_ink(2))
+  expect flat_color_at(flower, point, 2) == exact_bytes(default_color(2))
   expect flat_color_at(flower, point, 1) == paper_pixel
 }
 
 test "a flat pixel on a mirror's exact center is followed from just beside it" {
-  expect flat_color_at(flower, flower[0].center) == exact_bytes(default_ink(0))
+  expect flat_color_at(flower, flower[0].center) == exact_bytes(default_color(0))
   expect flat_color_at(flower, flower[1].center) == paper_pixel
 }
 
 // A plain version of the print, which follows each sample from scratch by arithmetic of its own.
-// It shares the gaps, the inks and the pearls' shape and shine, which have their own tests.
+// It shares the gaps, the colors and the pearls' shape and shine, which have their own tests.
 fn plain_follow(lace: Lace, across: F64, down: F64) -> (Point, F64, List<Size>)? {
   circles = lace.mirrors.circles
   pixel_width = lace.frame.width / F64(lace.size)
@@ -133,7 +134,7 @@ fn plain_sample(lace: Lace, palette: Palette<Light>, gaps: Gaps, across: F64, do
   pixel_width = lace.frame.width / F64(lace.size)
   depth = pearls.depth(lace.mirrors.circles, gap.walls, point) / magnification / pixel_width
   if gap.is_closed or not address.is_empty() {
-    return :pearl(pearl_color(palette.inks, address, facet), depth)
+    return :pearl(pearl_color(palette.circle_colors, address, facet), depth)
   }
 
   :backdrop(backdrop_color(palette, sequence), depth)
@@ -143,11 +144,11 @@ fn plain_flat_color(lace: Lace, palette: Palette<Color>, gaps: Gaps, x: Int, y: 
   (point, _, sequence) = plain_follow(lace, F64(x) + 0.5, F64(y) + 0.5) else return palette.paper
   gap = gaps.at(point)
   for _, circle in reverse sequence {
-    if not gap.walls.has(circle) { return palette.inks[circle] }
+    if not gap.walls.has(circle) { return palette.circle_colors[circle] }
   }
 
   if not gap.is_closed or sequence.size % 2 == 0 { return palette.paper }
-  palette.inks[sequence[sequence.size - 1]]
+  palette.circle_colors[sequence[sequence.size - 1]]
 }
 
 fn plain_glossy_pixel(lace: Lace, palette: Palette<Light>, gaps: Gaps, x: Int, y: Int) -> [u8; 3] {

@@ -10,7 +10,7 @@ import ./arrangement { arrange }
 import ./diagram { diagram }
 import ./frame { Frame, Pixels }
 import ./geometry { Circle, Tolerance }
-import ./inks { chosen_palette, in_light }
+import ./palettes { chosen_palette, in_light }
 import ./lace { Finish, Lace, ReflectionLimit }
 import ./layout { Coordinate, Ink, Layout }
 import ./marks { Marks }
@@ -201,8 +201,9 @@ fn save_plates(files: RunFiles, print: Lace, rough: Layout) -> List<Int> {
 fn chosen_finish(options: Options, rough: Layout) -> Finish {
   // The print is flat just when there are plates, and has the layout's colors either way.
   claim match result {
-    :flat(inks) => options.plates is not none and inks == chosen_palette(rough)
-    :glossy(inks) => options.plates is none and identical(inks, in_light(chosen_palette(rough)))
+    :flat(palette) => options.plates is not none and palette == chosen_palette(rough)
+    :glossy(palette) =>
+      options.plates is none and identical(palette, in_light(chosen_palette(rough)))
   }
 
   palette = chosen_palette(rough)

@@ -2,7 +2,7 @@
 // pearl. A reflection in any other mirror makes a smaller copy of the whole of it.
 import vectors { vec3 }
 import ./geometry { Circle, Point }
-import ./inks { Light }
+import ./palettes { Light }
 
 // A fixed count keeps the depth smooth from one sample to the next, which shading needs.
 const depth_refinements = 5

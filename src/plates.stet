@@ -1,7 +1,7 @@
 // A plate is a flat print in which one ink is black, and everything else is white.
 import colors
 import ./gaps { Gaps }
-import ./inks { Palette, chosen_palette, exact_bytes }
+import ./palettes { Palette, chosen_palette, exact_bytes }
 import ./lace { Lace, pixel_center }
 import ./layout { Layout }
 import ./marks { Marks }
@@ -11,9 +11,9 @@ const white = colors.rgb(255, 255, 255)
 
 // `ink` is a position among the layout's inks.
 pub fn plate_for(print: Lace, layout: Layout, ink: Int) -> Lace {
-  inks = layout.sketches.map(sketch => if sketch.ink == ink { black } else { white })
+  circle_colors = layout.sketches.map(sketch => if sketch.ink == ink { black } else { white })
   marks = print.marks.map(bars => marks_on_plate(bars, ink))
-  Lace { ..print, finish: :flat(Palette { inks, paper: white }), marks }
+  Lace { ..print, finish: :flat(Palette { circle_colors, paper: white }), marks }
 }
 
 // The other inks' squares are white, so that this ink's lace isn't printed over them.

@@ -1,6 +1,6 @@
 // What the diagram and the glossy print show.
 import server/scenarios { CommandResult, read_file, read_file_bytes, run_command, write_file }
-import ../inks { chosen_palette, in_light }
+import ../palettes { backdrop_color, chosen_palette, in_light, to_bytes }
 import ../layout
 import ../main { pixels_of, run_lace, with_layout }
 import ../pictures { Pixel, ivory_pixel, paper_pixel }
@@ -86,9 +86,9 @@ test "the limit is 10,000 reflections unless another is asked for" with scenario
 test "a pixel's color tells which mirrors it passed through, and in what order" with scenarios {
   palette = in_light(chosen_palette(layout.parse(two_mirrors)))
   with_layout(two_mirrors, () => {
-    expect color_at_reciprocal(2) == inks.to_bytes(inks.backdrop_color(palette, [1, 0]))
-    expect color_at_reciprocal(3) == inks.to_bytes(inks.backdrop_color(palette, [1, 0, 1]))
-    expect color_at_reciprocal(-3) == inks.to_bytes(inks.backdrop_color(palette, [0, 1, 0]))
+    expect color_at_reciprocal(2) == to_bytes(backdrop_color(palette, [1, 0]))
+    expect color_at_reciprocal(3) == to_bytes(backdrop_color(palette, [1, 0, 1]))
+    expect color_at_reciprocal(-3) == to_bytes(backdrop_color(palette, [0, 1, 0]))
   })
 }
 
