@@ -1,6 +1,6 @@
 import random
 import ./arrangement { arrange }
-import ./layout { parse }
+import ./layout { Sketch, parse }
 
 fn diagram_of(text: Str) -> Text {
   rough = parse(text)
