@@ -35,7 +35,7 @@ test "$(wc -c < lace.ppm)" -eq $((17 + 1600 * 1600 * 3))
 expect_exit 0 "$PROGRAM" gasket --print again.ppm
 cmp lace.ppm again.ppm
 
-# With no inks, each example's report and pictures are as they were before there were inks.
+# Each example that has no inks gives the expected report and pictures, byte for byte.
 examples=$(dirname "$0")/../examples
 for example in gasket:1343882399 flower:2892780839 doily:2752927864; do
   expect_exit 0 "$PROGRAM" "$examples/${example%:*}.lace" --size 400
@@ -43,7 +43,7 @@ for example in gasket:1343882399 flower:2892780839 doily:2752927864; do
   expect_text sum "${example#*:} "
 done
 
-# With no marks, the posy's report and pictures are as they were before there were marks.
+# So does the posy, both glossy and with its plates.
 expect_exit 0 "$PROGRAM" "$examples/posy.lace" --size 400
 cat out circles.svg lace.ppm | cksum > sum
 expect_text sum '3258973282 '
