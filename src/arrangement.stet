@@ -71,7 +71,13 @@ fn adjust_layout(layout: Layout, tolerance: Tolerance) -> List<Circle> {
 
   sketches = lift_out_wedged(layout.sketches, tolerance)
   contacts = ranked_contacts(layout, sketches, tolerance)
-  adjust_parts(sketches, contacts, tolerance).circles
+  circles = adjust_parts(sketches, contacts, tolerance).circles
     else adjust_parts(sketches, choose_contacts(sketches, contacts, tolerance), tolerance).circles
     else limit_sizes(sketches, settle(sketches, []))
+
+  // These steps take the rules one at a time, which keeps the proof quick.
+  prove keeps_pins(sketches, circles) and keeps_sizes(sketches, circles)
+  prove keeps_pins(layout.sketches, circles) and keeps_sizes(layout.sketches, circles)
+  prove was_adjusted_for_met_contacts(circles, tolerance)
+  circles
 }
